@@ -1,0 +1,17 @@
+# Notes
+
+## Open questions
+SPEC.md is a short brief, so these were decided here. The owner may want them otherwise.
+
+- **What is "the lure that costs you most"?** A lure can catch its own author, so cost is counted in the race: the turns that you lose, less the turns that the rival loses, including the one spent on the toss.
+- **What if the nearest tortoise is busy?** The leaf is still its own, and it eats it after the others. It's diverted only by a leaf that's less than half as far as the one it's walking to.
+- **What if a tortoise reaches a crossing that a courier is on?** It can't happen. A gate shuts one turn before the tortoise steps on, and nobody may enter or stay at a shut gate.
+
+## Rules that must always hold
+1. No courier enters a crossing while a tortoise is on it, and no tortoise ever has to stop for a courier.
+2. Tortoises choose lettuce by one public rule, whoever threw it.
+3. The suggested route can be driven, and nothing arrives earlier under the tortoises' current plans, even by waiting.
+4. Gates shut just when the forecast says. Only a new leaf changes the forecast, and never for the turn in hand.
+5. The rival plays by my rules: one action a turn, the same few leaves, and a course just as long.
+6. When the rival tosses a leaf, no other square would have cost me more.
+7. A mistyped or refused command costs me neither a turn nor a leaf.
