@@ -1,0 +1,14 @@
+import cli
+import ./map
+import ./setup
+
+// Tortoises Have Right of Way: a delivery race against the computer.
+data Options {}
+
+Options is cli.Cli
+
+fn main() -> u8 {
+  _ = cli.read<Options>("tortoises") catch e { return cli.report(e) }
+  for line in map.draw(setup.home_island()) { Console.print(line) }
+  0
+}

@@ -1,0 +1,6 @@
+#!/bin/sh
+set -e
+# Runs the built program, $PROGRAM, in an empty folder.
+
+"$PROGRAM" < /dev/null > out
+grep -qF '[H]' out
