@@ -1,0 +1,115 @@
+// Where the tortoises will be, which leaves they go for, and when that shuts a gate. Couriers play
+// no part here, so a tortoise never waits for one.
+import ./island { Square }
+import ./trails { Trails }
+
+pub const turns_per_step = 3
+pub const turns_per_meal = 7
+
+// The leaf is gone on turn `ends`.
+pub data Meal { leaf: Square, starts: Size, ends: Size }
+
+// A tortoise's whole future is worked out when it's lured. So the forecast and what really happens
+// are read from the same list.
+pub type Tortoise {
+  pub readonly name: Text,
+  pub readonly burrow: Square,
+  track: List<Square>,  // Its square on each turn of the race. After the last, it's at its burrow.
+  meals: List<Meal>,
+}
+
+pub fn Tortoise.new(name: Str, burrow: Square) -> Tortoise {
+  Tortoise { name, burrow, track: [], meals: [] }
+}
+
+pub fn Tortoise.square_on(self, turn: Int) -> Square { @track.get(turn) else @burrow }
+
+// The leaves that it has yet to finish, in the order that it will eat them.
+pub fn Tortoise.menu(self, turn: Size) -> List<Meal> { @meals.filter(meal => meal.ends > turn) }
+
+// Drops the track after `turn`, and plans from there to eat these leaves and go home.
+fn Tortoise.replan(edit self, trails: Trails, turn: Size, leaves: [Square]) {
+  var track = List.filled_by(turn + 1, earlier => @square_on(earlier))
+  @meals.retain(meal => meal.ends <= turn)
+  for leaf in leaves {
+    plod(edit track, trails, leaf)
+    starts = track.size - 1
+    track.grow_by(turns_per_meal, leaf)
+    @meals.push(Meal { leaf, starts, ends: track.size - 1 })
+  }
+
+  plod(edit track, trails, @burrow)
+  @track = track
+}
+
+fn plod(edit track: List<Square>, trails: Trails, goal: Square) {
+  var square = track[track.size - 1]
+  for next in trails.walk(square, goal) {
+    track.grow_by(turns_per_step - 1, square)
+    track.push(next)
+    square = next
+  }
+}
+
+// A tortoise that's eating is no steps from its leaf, so nothing diverts it.
+pub fn Tortoise.is_diverted_by(self, trails: Trails, leaf: Square, turn: Size) -> Bool {
+  meal = @menu(turn).first() else return false
+  square = @square_on(turn)
+  2 * trails.steps(square, leaf) < trails.steps(square, meal.leaf)
+}
+
+// The plan for the next turn always stands, since a courier may already have driven by it.
+fn Tortoise.lure(edit self, trails: Trails, leaf: Square, turn: Size) {
+  menu = @menu(turn)
+  if @is_diverted_by(trails, leaf, turn) {
+    @replan(trails, turn + 1, [leaf] + menu.map(meal => meal.leaf))
+  } else {
+    @replan(trails, menu.last()?.ends else turn + 1, [leaf])
+  }
+}
+
+pub type Herd { pub readonly tortoises: List<Tortoise> } where tortoises.size > 0
+
+pub fn Herd.new(take tortoises: List<Tortoise>) -> Herd { Herd { tortoises } }
+
+// Returns the tortoise with the fewest steps to the leaf, or the first of them if there's a tie.
+pub fn Herd.nearest(self, trails: Trails, leaf: Square, turn: Size) -> Size {
+  steps = @tortoises.map(tortoise => trails.steps(tortoise.square_on(turn), leaf))
+  steps.find_min_by(count => count) else panic("a herd isn't empty")
+}
+
+// This is the one public rule. It isn't told who threw the leaf.
+pub fn Herd.lure(edit self, trails: Trails, leaf: Square, turn: Size) {
+  @tortoises[@nearest(trails, leaf, turn)].lure(trails, leaf, turn)
+}
+
+pub fn Herd.is_on(self, square: Square, turn: Int) -> Bool {
+  @tortoises.any(tortoise => tortoise.square_on(turn) == square)
+}
+
+pub fn Herd.has_leaf_on(self, square: Square, turn: Size) -> Bool {
+  @tortoises.any(tortoise => tortoise.menu(turn).any(meal => meal.leaf == square))
+}
+
+// A gate is shut while a tortoise is on it, and on the turn before it steps on.
+pub fn Herd.shuts(self, gate: Square, turn: Size) -> Bool {
+  @is_on(gate, turn) or @is_on(gate, turn + 1)
+}
+
+pub data Closure { first: Size, last: Size }
+
+// Lists the spells from `now` on in which a gate is shut, unless another leaf is tossed.
+pub fn Herd.closures(self, gate: Square, now: Size) -> List<Closure> {
+  all_home = @tortoises.map(tortoise => tortoise.track.size).max() else panic("a herd isn't empty")
+  var closures = List<Closure>()
+  for turn in now..all_home {
+    if not @shuts(gate, turn) { continue }
+    if edit closures.last() is some(closure) and closure.last == turn - 1 {
+      closure.last = turn
+    } else {
+      closures.push(Closure { first: turn, last: turn })
+    }
+  }
+
+  closures
+}
