@@ -27,22 +27,36 @@ pub fn Tortoise.square_on(self, turn: Int) -> Square { @track.get(turn) else @bu
 // The leaves that it has yet to finish, in the order that it will eat them.
 pub fn Tortoise.menu(self, turn: Size) -> List<Meal> { @meals.filter(meal => meal.ends > turn) }
 
+spec fn Tortoise.leaves(self, turn: Int) -> [Square] {
+  @meals.filter(meal => meal.ends > turn).map(meal => meal.leaf)
+}
+
 // Drops the track after `turn`, and plans from there to eat these leaves and go home.
 fn Tortoise.replan(edit self, trails: Trails, turn: Size, leaves: [Square]) {
+  claim every earlier in 0..=turn { @square_on(earlier) == (old self).square_on(earlier) }
+  claim every earlier in 0..=turn { @leaves(earlier) == (old self).leaves(earlier) + leaves }
+
   var track = List.filled_by(turn + 1, earlier => @square_on(earlier))
-  @meals.retain(meal => meal.ends <= turn)
-  for leaf in leaves {
+  var meals = List<Meal>()
+  for index, leaf in leaves {
+    invariant meals.map(meal => meal.leaf) == leaves[..index]
+    invariant every meal in meals { meal.ends > turn }
+
     plod(edit track, trails, leaf)
     starts = track.size - 1
     track.grow_by(turns_per_meal, leaf)
-    @meals.push(Meal { leaf, starts, ends: track.size - 1 })
+    meals.push(Meal { leaf, starts, ends: track.size - 1 })
   }
 
   plod(edit track, trails, @burrow)
   @track = track
+  prove every earlier in 0..=turn { meals.filter(meal => meal.ends > earlier) == meals }
+  @meals.append(meals)
 }
 
 fn plod(edit track: List<Square>, trails: Trails, goal: Square) {
+  claim track.size >= (old track).size and track[..(old track).size] == old track
+
   var square = track[track.size - 1]
   for next in trails.walk(square, goal) {
     track.grow_by(turns_per_step - 1, square)
@@ -60,8 +74,21 @@ pub fn Tortoise.is_diverted_by(self, trails: Trails, leaf: Square, turn: Size) -
 
 // The plan for the next turn always stands, since a courier may already have driven by it.
 fn Tortoise.lure(edit self, trails: Trails, leaf: Square, turn: Size) {
+  claim every soon in 0..=turn + 1 { @square_on(soon) == (old self).square_on(soon) }
+
+  // The leaf goes last, unless it's less than half as far as the first, and no leaf is forgotten.
+  spec waiting = (old self).leaves(turn)
+  spec square = (old self).square_on(turn)
+  claim if waiting.size > 0 and 2 * trails.steps(square, leaf) < trails.steps(square, waiting[0]) {
+    @leaves(turn) == [leaf] + waiting
+  } else {
+    @leaves(turn) == waiting + [leaf]
+  }
+
   menu = @menu(turn)
   if @is_diverted_by(trails, leaf, turn) {
+    @meals.retain(meal => meal.ends <= turn)
+    prove @leaves(turn) == []
     @replan(trails, turn + 1, [leaf] + menu.map(meal => meal.leaf))
   } else {
     @replan(trails, menu.last()?.ends else turn + 1, [leaf])
@@ -74,12 +101,33 @@ pub fn Herd.new(take tortoises: List<Tortoise>) -> Herd { Herd { tortoises } }
 
 // Returns the tortoise with the fewest steps to the leaf, or the first of them if there's a tie.
 pub fn Herd.nearest(self, trails: Trails, leaf: Square, turn: Size) -> Size {
+  claim result < @tortoises.size
+  claim every index, other in @tortoises {
+    least = trails.steps(@tortoises[result].square_on(turn), leaf)
+    steps = trails.steps(other.square_on(turn), leaf)
+    least < steps or (least == steps and result <= index)
+  }
+
   steps = @tortoises.map(tortoise => trails.steps(tortoise.square_on(turn), leaf))
   steps.find_min_by(count => count) else panic("a herd isn't empty")
 }
 
 // This is the one public rule. It isn't told who threw the leaf.
 pub fn Herd.lure(edit self, trails: Trails, leaf: Square, turn: Size) {
+  // The nearest tortoise takes the leaf, and only that one changes its plans.
+  claim @tortoises[(old self).nearest(trails, leaf, turn)].leaves(turn).has(leaf)
+  claim @tortoises.size == (old @tortoises).size
+  claim every index, tortoise in @tortoises {
+    index == (old self).nearest(trails, leaf, turn) or tortoise == (old @tortoises)[index]
+  }
+
+  // Nobody is surprised on this turn or the next.
+  claim every index, tortoise in @tortoises {
+    every soon in 0..=turn + 1 {
+      tortoise.square_on(soon) == (old @tortoises)[index].square_on(soon)
+    }
+  }
+
   @tortoises[@nearest(trails, leaf, turn)].lure(trails, leaf, turn)
 }
 
