@@ -24,6 +24,10 @@ pub fn Tortoise.new(name: Str, burrow: Square) -> Tortoise {
 
 pub fn Tortoise.square_on(self, turn: Int) -> Square { @track.get(turn) else @burrow }
 
+spec fn Tortoise.is_on(self, square: Square, turn: Int) -> Bool {
+  square == if 0 <= turn < @track.size { @track[turn] } else { @burrow }
+}
+
 // The leaves that it has yet to finish, in the order that it will eat them.
 pub fn Tortoise.menu(self, turn: Size) -> List<Meal> { @meals.filter(meal => meal.ends > turn) }
 
@@ -140,7 +144,13 @@ pub fn Herd.has_leaf_on(self, square: Square, turn: Size) -> Bool {
 }
 
 // A gate is shut while a tortoise is on it, and on the turn before it steps on.
+pub spec fn Herd.is_shut(self, gate: Square, turn: Int) -> Bool {
+  @tortoises.any(tortoise => tortoise.is_on(gate, turn) or tortoise.is_on(gate, turn + 1))
+}
+
 pub fn Herd.shuts(self, gate: Square, turn: Size) -> Bool {
+  claim result == @is_shut(gate, turn)
+
   @is_on(gate, turn) or @is_on(gate, turn + 1)
 }
 

@@ -1,10 +1,8 @@
-import ./helpers { at }
+import ./helpers { at, herd_at }
 import ./island { Island }
 
 // One row of grass from A1 to M1, with a gate at E1.
 fn strip() -> Trails { Trails(Island("....1........")) }
-
-fn herd_at(burrows: [Str]) -> Herd { Herd(burrows.map(name => Tortoise(name, at(name)))) }
 
 fn menu_of(herd: Herd, index: Size, turn: Size) -> List<Square> {
   herd.tortoises[index].menu(turn).map(meal => meal.leaf)
