@@ -7,8 +7,8 @@ import ./trails { Trails }
 // Spells the route from A1 to the Mill, with a letter for each direction and a dot for a wait.
 fn route_to_mill(island: Island, herd: Herd, turn: Size) -> Text {
   stops: List<Place> = [:mill]
-  moves =
-    fastest(Course { island, herd, stops }, Position { square: at("A1"), stops_made: 0 }, turn)
+  start = Departure { position: Position { square: at("A1"), stops_made: 0 }, turn }
+  moves = fastest(Course { island, herd, stops }, start)
   moves.map(move => if move is :drive(direction) { direction.name[..1] } else { "." }).join("")
 }
 
@@ -28,7 +28,8 @@ test "a courier who has finished has no moves to make" {
   herd = herd_at(["B1"])
   stops: List<Place> = [:harbour]
   course = Course { island, herd, stops }
-  expect fastest(course, Position { square: at("A1"), stops_made: 1 }, 1) == []
+  position = Position { square: at("A1"), stops_made: 1 }
+  expect fastest(course, Departure { position, turn: 1 }) == []
 }
 
 // The model tries every move from every position on every turn.
@@ -69,7 +70,7 @@ test "on the real island, the route can be driven and matches a search of every 
 
   course = Course { island, herd, stops }
   start = Position { square: island.find(:place(origin)) else panic("no place"), stops_made: 0 }
-  route = fastest(course, start, turn)
+  route = fastest(course, Departure { position: start, turn })
   expect route.size == fewest_turns(course, start, turn)
 
   var position = start

@@ -1,0 +1,60 @@
+// The terms and lemmas that show that the search misses nothing.
+part of routes
+
+// Each position comes with moves that really are there on this turn.
+spec fn is_drivable(course: Course, start: Departure, frontier: Frontier, turn: Int) -> Bool {
+  every position, moves in frontier {
+    start.turn + moves.size == turn and end_of(course, start, moves) == position
+  }
+}
+
+spec fn has_no_new_exit(course: Course, from: Position, seen: Set<Position>) -> Bool {
+  every direction: Direction {
+    if course.exit(from, direction) is some(to) { seen.has(to) }
+  }
+}
+
+// Each exit has been seen, unless its gate is shut on this turn.
+spec fn has_every_move(course: Course, from: Position, turn: Int, seen: Set<Position>) -> Bool {
+  every direction: Direction {
+    if course.exit(from, direction) is some(to) {
+      seen.has(to) or course.herd.is_shut(to.square, turn)
+    }
+  }
+}
+
+proof fn one_more_move(
+  course: Course,
+  start: Departure,
+  moves: [Move],
+  move: Move,
+  from: Position,
+) {
+  require end_of(course, start, moves) == from
+  claim end_of(course, start, moves + [move])
+    == course.after_move(from, start.turn + moves.size, move)
+}
+
+// Whatever can be reached by this turn has been seen.
+spec fn covers(course: Course, start: Departure, turn: Int, seen: Set<Position>) -> Bool {
+  every moves: List<Move> {
+    if start.turn + moves.size <= turn and end_of(course, start, moves) is some(end) {
+      seen.has(end)
+    }
+  }
+}
+
+proof fn covers_next_turn(
+  course: Course,
+  start: Departure,
+  turn: Int,
+  before: Set<Position>,
+  after: Set<Position>,
+) {
+  require covers(course, start, turn, before), start.turn <= turn
+  require every from in before {
+    after.has(from) and has_every_move(course, from, turn, after)
+  }
+
+  claim covers(course, start, turn + 1, after)
+}
