@@ -1,0 +1,104 @@
+// One race: whose turn it is, what each courier may do, and who has won.
+import ./driving { Course, Move, Position }
+import ./island { Island, Place, Square }
+import ./routes { Departure }
+import ./tortoises { Herd }
+import ./trails { Trails }
+
+pub const leaves_each = 3
+
+pub type Side = you | rival
+pub type Action = move(Move) | toss(Square)
+pub type Outcome = won(Side) | dead_heat
+
+pub type Refusal = race_is_over | no_leaves | out_of_reach | tortoise_there | leaf_there
+
+// `turn` is the one on which it acts next.
+pub data Courier { stops: List<Place>, position: Position, leaves: Size, turn: Size }
+
+pub fn Courier.has_finished(self) -> Bool { @position.stops_made >= @stops.size }
+
+// On each turn you act, then the rival acts, and then the tortoises move.
+pub type Race {
+  pub readonly island: Frozen<Island>,
+  pub readonly trails: Frozen<Trails>,
+  pub readonly herd: Herd,
+  pub readonly you: Courier,
+  pub readonly rival: Courier,
+}
+
+// The rival visits the same villages backward, so on open roads both courses take as long.
+pub fn Race.new(take island: Island, take herd: Herd, villages: [Place]) -> Race {
+  harbour = island.find(:place(:harbour)) else panic("the island has a harbour")
+  position = Position { square: harbour, stops_made: 0 }
+  you = Courier { stops: villages + [:harbour], position, leaves: leaves_each, turn: 1 }
+  rival = Courier { ..you, stops: villages.reversed() + [:harbour] }
+  Race { trails: Frozen.of(Trails(island)), island: Frozen.of(island), herd, you, rival }
+}
+
+pub fn Race.turn(self) -> Size { @rival.turn }
+
+pub fn Race.to_act(self) -> Side {
+  if @you.turn == @rival.turn { :you } else { :rival }
+}
+
+pub fn Race.courier(self, side: Side) -> read Courier {
+  match side {
+    :you => @you
+    :rival => @rival
+  }
+}
+
+// A turn is always played out, so acting first doesn't win a tie.
+pub fn Race.outcome(self) -> Outcome? {
+  if @to_act() is :rival { return none }
+  match (@you.has_finished(), @rival.has_finished()) {
+    (true, true) => :dead_heat
+    (true, false) => :won(:you)
+    (false, true) => :won(:rival)
+    (false, false) => none
+  }
+}
+
+pub fn Race.course(self, side: Side) -> Course {
+  Course { island: @island, herd: @herd, stops: @courier(side).stops }
+}
+
+pub fn Race.route(self, side: Side) -> List<Move> {
+  courier = @courier(side)
+  routes.fastest(@course(side), Departure { position: courier.position, turn: courier.turn })
+}
+
+// The turn on which this side finishes, if it takes its fastest route and no more leaves are
+// tossed.
+pub fn Race.arrival(self, side: Side) -> Int { @courier(side).turn + @route(side).size - 1 }
+
+fn Race.toss_refusal(self, leaf: Square) -> Refusal? {
+  if @courier(@to_act()).leaves == 0 { return :no_leaves }
+  if not @trails.has(leaf) { return :out_of_reach }
+  if @herd.is_on(leaf, @turn()) { return :tortoise_there }
+  if @herd.has_leaf_on(leaf, @turn()) { return :leaf_there }
+  none
+}
+
+// Plays the action for whichever side is next. A courier stands still to toss.
+pub fn Race.act(edit self, action: Action) {
+  if @outcome() is not none { fail Refusal.race_is_over }
+  side = @to_act()
+  turn = @turn()
+  move = match action {
+    :move(chosen) => chosen
+    :toss(_) => Move.wait
+  }
+
+  position = @course(side).move(@courier(side).position, turn, move)
+  if action is :toss(leaf) {
+    if @toss_refusal(leaf) is some(reason) { fail reason }
+    @herd.lure(@trails, leaf, turn)
+  }
+
+  edit courier = if side is :you { @you } else { @rival }
+  courier.position = position
+  courier.turn += 1
+  if action is :toss(_) { courier.leaves -= 1 }
+}

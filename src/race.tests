@@ -1,0 +1,83 @@
+import ./driving
+import ./helpers { at, herd_at }
+
+const east: Action = :move(:drive(:east))
+const west: Action = :move(:drive(:west))
+const wait: Action = :move(:wait)
+
+// Both couriers go from the Harbour at A1, through the gate at C1, to the Mill at E1, and back.
+fn small_race() -> Race { Race(Island("H+1+M\n....."), herd_at(["C2"]), [:mill]) }
+
+fn play(edit race: Race, turns: [(Action, Action)]) {
+  for (yours, rivals) in turns {
+    race.act(yours)
+    race.act(rivals)
+  }
+}
+
+test "couriers who finish on the same turn tie" {
+  var race = small_race()
+  expect race.arrival(:you) == 8 and race.arrival(:rival) == 8
+  play(edit race, List.filled(4, (east, east)) + List.filled(3, (west, west)))
+  race.act(west)
+  expect race.outcome() is none and race.arrival(:you) == 8
+
+  var slower = copy race
+  slower.act(wait)
+  expect slower.outcome() == :won(:you)
+
+  race.act(west)
+  expect race.outcome() == :dead_heat
+  expect race.act(wait) fails Refusal.race_is_over
+}
+
+test "the rival wins by finishing first" {
+  var race = small_race()
+  play(edit race, List.filled(4, (wait, east)) + List.filled(4, (wait, west)))
+  expect race.outcome() == :won(:rival)
+}
+
+test "a toss takes a turn and a leaf, and can catch its own author" {
+  var race = small_race()
+  race.act(:toss(at("C1")))
+  expect race.you.leaves == 2 and race.rival.leaves == 3 and race.to_act() == :rival
+  expect race.you.position.square == at("A1")
+  expect race.arrival(:you) == 17 and race.arrival(:rival) == 17
+}
+
+test "a leaf needs a free square that a tortoise can reach, and there are only three" {
+  var race = small_race()
+  expect race.act(:toss(at("B1"))) fails Refusal.out_of_reach
+  expect race.act(:toss(at("Z9"))) fails Refusal.out_of_reach
+  expect race.act(:toss(at("C2"))) fails Refusal.tortoise_there
+  race.act(:toss(at("A2")))
+  expect race.act(:toss(at("A2"))) fails Refusal.leaf_there
+  race.act(wait)
+  play(edit race, [(:toss(at("B2")), wait), (:toss(at("D2")), wait)])
+  expect race.act(:toss(at("E2"))) fails Refusal.no_leaves
+}
+
+test "a courier can't stop to toss on a gate that has shut" {
+  var race = small_race()
+  play(edit race, [(wait, :toss(at("C1"))), (east, wait), (east, wait)])
+  expect race.act(:toss(at("A2"))) fails driving.Obstacle.shut_gate(_)
+  race.act(east)
+}
+
+type Step = act(Move) | toss(Column, Bool)
+type Column = Int where 0 <= it <= 4
+
+test "whatever both sides do, no courier meets a tortoise" (steps: List<Step>) {
+  var race = small_race()
+  for step in steps {
+    action: Action = match step {
+      :act(move) => :move(move)
+      :toss(column, on_road) => :toss(Square { column, row: if on_road { 0 } else { 1 } })
+    }
+
+    before = race
+    race.act(action) catch _ { expect race == before }
+    tortoise = race.herd.tortoises[0].square_on(race.turn())
+    expect tortoise != race.you.position.square and tortoise != race.rival.position.square
+  }
+}
