@@ -26,10 +26,19 @@ pub type Race {
   pub readonly you: Courier,
   pub readonly rival: Courier,
 }
+  // Neither side gets two actions in a row.
+  claim @rival.turn <= @you.turn <= @rival.turn + 1
+  // No courier ever shares a square with a tortoise.
+  claim every tortoise in @herd.tortoises {
+    tortoise.square_on(@rival.turn) != @rival.position.square
+      and tortoise.square_on(@rival.turn) != @you.position.square
+      and tortoise.square_on(@you.turn) != @you.position.square
+  }
 
 // The rival visits the same villages backward, so on open roads both courses take as long.
 pub fn Race.new(take island: Island, take herd: Herd, villages: [Place]) -> Race {
   harbour = island.find(:place(:harbour)) else panic("the island has a harbour")
+  if herd.is_on(harbour, 1) { panic("tortoises start on the grass") }
   position = Position { square: harbour, stops_made: 0 }
   you = Courier { stops: villages + [:harbour], position, leaves: leaves_each, turn: 1 }
   rival = Courier { ..you, stops: villages.reversed() + [:harbour] }
@@ -83,15 +92,31 @@ fn Race.toss_refusal(self, leaf: Square) -> Refusal? {
 
 // Plays the action for whichever side is next. A courier stands still to toss.
 pub fn Race.act(edit self, action: Action) {
+  spec actor = (old self).to_act()
+  spec before = (old self).courier(actor)
+  claim if fails { identical(self, old self) }
+  claim if succeeds { @to_act() != actor }
+  claim if actor is :you { @rival == old @rival } else { @you == old @you }
+
+  // A move is played exactly when the rules of the road allow it, and no tortoise takes any notice.
+  claim if action is :move(move) and (old self).outcome() is none {
+    end = (old self).course(actor).after_move(before.position, before.turn, move)
+    succeeds == (end is not none) and (fails or end == @courier(actor).position)
+  }
+
+  claim if action is :move(_) {
+    @herd == old @herd and @courier(actor).leaves == before.leaves
+  }
+
+  claim if succeeds and action is :toss(_) {
+    @courier(actor).position == before.position and @courier(actor).leaves == before.leaves - 1
+  }
+
   if @outcome() is not none { fail Refusal.race_is_over }
   side = @to_act()
   turn = @turn()
-  move = match action {
-    :move(chosen) => chosen
-    :toss(_) => Move.wait
-  }
-
-  position = @course(side).move(@courier(side).position, turn, move)
+  step: Move = if action is :move(move) { move } else { :wait }
+  position = @course(side).move(@courier(side).position, turn, step)
   if action is :toss(leaf) {
     if @toss_refusal(leaf) is some(reason) { fail reason }
     @herd.lure(@trails, leaf, turn)
