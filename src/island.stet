@@ -80,3 +80,13 @@ pub fn Island.squares(self) -> List<Square> {
 pub fn Island.find(self, tile: Tile) -> Square? {
   @squares().first_where(square => @tile(square) == tile)
 }
+
+pub data Gate { number: Int, square: Square }
+
+pub fn Island.gates(self) -> List<Gate> {
+  gates = @squares().filter_map(square => {
+    if @tile(square) is :gate(number) { Gate { number, square } } else { none }
+  })
+
+  gates.sorted_by(gate => gate.number)
+}
