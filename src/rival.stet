@@ -1,0 +1,45 @@
+// The computer's play. It sees only what the player can see, and acts through the same rules.
+import ./island { Square }
+import ./race { Action, Race }
+
+const worthwhile_gain = 5  // in turns
+const home_stretch = 20    // With this many turns left, it's too late to save a leaf for better.
+
+// `lead` is how many turns before you the rival would then finish.
+data Lure { leaf: Square, lead: Int }
+
+fn lead(race: Race) -> Int { race.arrival(:you) - race.arrival(:rival) }
+
+// Returns none if a leaf can't be tossed there.
+fn appraise(race: Race, leaf: Square) -> Lure? {
+  var after = copy race
+  after.act(:toss(leaf)) catch _ { return none }
+  Lure { leaf, lead: lead(after) }
+}
+
+fn best_lure(race: Race) -> Lure? {
+  claim if result is some(best) { appraise(race, best.leaf) == best }
+  claim every leaf in race.trails.squares() {
+    if appraise(race, leaf) is some(other) { result is some(best) and other.lead <= best.lead }
+  }
+
+  race.trails.squares().filter_map(leaf => appraise(race, leaf)).max_by(lure => lure.lead)
+}
+
+// Leaves are few, so it holds out for a large gain until the race is nearly over.
+fn is_worth_a_leaf(lead_now: Int, lead_after: Int, turns_left: Int) -> Bool {
+  gain = lead_after - lead_now
+  gain >= worthwhile_gain or (gain > 0 and lead_now <= 0 and turns_left <= home_stretch)
+}
+
+pub fn choose(race: Race) -> Action {
+  require race.to_act() == :rival
+  claim if result is :toss(leaf) { best_lure(race) is some(best) and best.leaf == leaf }
+
+  turns_left = min(race.arrival(:you), race.arrival(:rival)) - race.turn()
+  if best_lure(race) is some(lure) and is_worth_a_leaf(lead(race), lure.lead, turns_left) {
+    return :toss(lure.leaf)
+  }
+
+  :move(race.route(:rival).first() else panic("the race ends when the rival finishes"))
+}
