@@ -9,6 +9,6 @@ Options is cli.Cli
 
 fn main() -> u8 {
   _ = cli.read<Options>("tortoises") catch e { return cli.report(e) }
-  for line in map.draw(setup.home_island()) { Console.print(line) }
+  for line in map.draw(setup.numbered_race(1)) { Console.print(line) }
   0
 }

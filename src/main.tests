@@ -2,5 +2,5 @@
 import server/scenarios { run_command }
 
 test "the island is shown" with scenarios {
-  scenarios.run(main, autostart: false, () => { expect run_command("").stdout.contains("[H]") })
+  scenarios.run(main, autostart: false, () => { expect run_command("").stdout.contains("Y+R") })
 }

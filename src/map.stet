@@ -1,5 +1,12 @@
 // Draws the island, three characters to a square.
 import ./island { Direction, Island, Square }
+import ./race { Race }
+
+pub const legend = """
+  YOU RIV  couriers (Y+R together)    [M]  a stop        ═══  your suggested route
+  (A)      a tortoise                  *   a leaf         a   its way to a leaf
+  ─3─      an open gate               #3#  a shut gate    .   grass
+  """
 
 table road_piece(north: Bool, east: Bool, south: Bool, west: Bool) -> Str {
   true  | true  | true  | true  => "─┼─"
@@ -34,12 +41,75 @@ fn ground(island: Island, square: Square) -> Text {
   }
 }
 
-pub fn draw(island: Island) -> List<Text> {
-  letters = List.filled_by(island.rows[0].size, column => "{Char(u8('A' + column))}")
+table doubled(line: Char) -> Char {
+  '─'  => '═'
+  '│'  => '║'
+  '┌'  => '╔'
+  '┐'  => '╗'
+  '└'  => '╚'
+  '┘'  => '╝'
+  '├'  => '╠'
+  '┤'  => '╣'
+  '┬'  => '╦'
+  '┴'  => '╩'
+  '┼'  => '╬'
+  else => line
+}
+
+// Returns what's drawn over the ground. Whatever is put in later covers what was there.
+fn pieces(race: Race) -> Map<Square, Text> {
+  var pieces = Map<Square, Text>()
+  now = race.turn()
+  for waypoint in race.next_leg(:you) {
+    square = waypoint.position.square
+    pieces[square] = ground(race.island, square).char_list().map(line => "{doubled(line)}").join("")
+  }
+
+  for tortoise in race.herd.tortoises {
+    last_meal = tortoise.menu(now).last() else continue
+    for turn in now..last_meal.starts {
+      square = tortoise.square_on(turn)
+      if race.island.tile(square) is :grass {
+        pieces[square] = " {tortoise.name[..1].lower_ascii()} "
+      }
+    }
+  }
+
+  for tortoise in race.herd.tortoises {
+    for meal in tortoise.menu(now) {
+      pieces[meal.leaf] = if race.island.tile(meal.leaf) is :gate(number) {
+        "*{number}*"
+      } else {
+        " * "
+      }
+    }
+  }
+
+  for gate in race.island.gates() {
+    if race.herd.shuts(gate.square, now) { pieces[gate.square] = "#{gate.number}#" }
+  }
+
+  for tortoise in race.herd.tortoises { pieces[tortoise.square_on(now)] = "({tortoise.name[..1]})" }
+
+  you = race.you.position.square
+  pieces[race.rival.position.square] = "RIV"
+  pieces[you] = if you == race.rival.position.square { "Y+R" } else { "YOU" }
+  pieces
+}
+
+pub fn draw(race: Race) -> List<Text> {
+  rows = race.island.rows
+  covered = pieces(race)
+  letters = List.filled_by(rows[0].size, column => "{Char(u8('A' + column))}")
   var lines: List<Text> = ["    " + letters.join("  ")]
-  for row, tiles in island.rows {
-    cells = List.filled_by(tiles.size, column => ground(island, Square { column, row }))
-    lines.push("{row + 1}".pad_start(2) + " " + cells.join("").trim_end())
+  for row, tiles in rows {
+    var line = "{row + 1}".pad_start(2) + " "
+    for column in 0..tiles.size {
+      square = Square { column, row }
+      line.add(covered.get(square) else ground(race.island, square))
+    }
+
+    lines.push(line.trim_end())
   }
 
   lines

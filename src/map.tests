@@ -1,8 +1,33 @@
-test "roads join up, and squares can be read off the margins" {
-  expect draw(Island("+1+.\n2.+H\n+++~")) == [
-    "    A  B  C  D",
-    " 1  ┌──1──┐  .",
-    " 2  2  .  ├─[H]",
-    " 3  └─────┘ ~~~",
+import ./helpers { at, herd_at }
+
+fn small_race() -> Race {
+  Race(Island("H+1+M\n+...+\n++2++\n~...."), herd_at(["E4"]), [:mill])
+}
+
+test "roads join up, and the route to the next stop is doubled" {
+  expect draw(small_race()) == [
+    "    A  B  C  D  E",
+    " 1 Y+R════1════[M]",
+    " 2  │  .  .  .  │",
+    " 3  └─────2─────┘",
+    " 4 ~~~ .  .  . (E)",
   ]
+}
+
+test "leaves, a tortoise's way to them and a shut gate are shown" {
+  var race = small_race()
+  race.act(:toss(at("C1")))
+  race.act(:toss(at("B2")))
+  race.act(:move(:drive(:south)))
+  race.act(:move(:drive(:east)))
+  expect draw(race) == [
+    "    A  B  C  D  E",
+    " 1 [H]RIV*1*═══[M]",
+    " 2 YOU *  e  .  │",
+    " 3  └─────2─────┘",
+    " 4 ~~~ .  e  e (E)",
+  ]
+
+  while race.turn() < 10 { race.act(:move(:wait)) }
+  expect draw(race)[3] == " 3  └────#2#────┘"
 }

@@ -82,6 +82,35 @@ pub fn Race.route(self, side: Side) -> List<Move> {
 // tossed.
 pub fn Race.arrival(self, side: Side) -> Int { @courier(side).turn + @route(side).size - 1 }
 
+// Where a move on the fastest route ends.
+pub data Waypoint { turn: Size, move: Move, position: Position, is_stop: Bool }
+
+pub fn Race.itinerary(self, side: Side) -> List<Waypoint> {
+  courier = @courier(side)
+  var itinerary = List<Waypoint>(), before = courier.position
+  for index, move in @route(side) {
+    turn = courier.turn + index
+    position = @course(side).move(before, turn, move) catch _ { panic("a route can be driven") }
+    itinerary.push(Waypoint {
+      turn,
+      move,
+      position,
+      is_stop: position.stops_made > before.stops_made,
+    })
+
+    before = position
+  }
+
+  itinerary
+}
+
+// The part of the itinerary that ends at the next stop.
+pub fn Race.next_leg(self, side: Side) -> List<Waypoint> {
+  itinerary = @itinerary(side)
+  stop = itinerary.find_where(waypoint => waypoint.is_stop) else return []
+  itinerary[..stop + 1]
+}
+
 fn Race.toss_refusal(self, leaf: Square) -> Refusal? {
   if @courier(@to_act()).leaves == 0 { return :no_leaves }
   if not @trails.has(leaf) { return :out_of_reach }

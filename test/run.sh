@@ -3,4 +3,4 @@ set -e
 # Runs the built program, $PROGRAM, in an empty folder.
 
 "$PROGRAM" < /dev/null > out
-grep -qF '[H]' out
+grep -qF 'Y+R' out
