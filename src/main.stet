@@ -1,5 +1,5 @@
 import cli
-import ./map
+import ./board
 import ./setup
 
 // Tortoises Have Right of Way: a delivery race against the computer.
@@ -9,6 +9,6 @@ Options is cli.Cli
 
 fn main() -> u8 {
   _ = cli.read<Options>("tortoises") catch e { return cli.report(e) }
-  for line in map.draw(setup.numbered_race(1)) { Console.print(line) }
+  for line in board.show(setup.numbered_race(1)) { Console.print(line) }
   0
 }
