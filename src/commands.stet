@@ -1,0 +1,70 @@
+// Reads what the player types.
+import ./driving { Move }
+import ./island { Direction, Island, Square }
+
+pub type Turns = Int where it >= 1
+
+pub type Command =
+  | follow_route(Turns?)  // With no count, it goes on until there's news.
+  | move(Move, Turns)
+  | toss(Square)
+  | preview(Square)
+  | preview_gates
+  | route
+  | map
+  | rules
+  | help
+  | quit
+
+pub table Mistake | message: Str {
+  unknown         | "I don't know that command. Type help for the list."
+  bad_count       | "Give a number of turns, as in go 3, e 2 or wait 4."
+  bad_target      | "Name a gate or a square, as in toss 3 or try F7."
+}
+
+fn read_turns(word: Str) -> Turns {
+  number = word.to_int() else fail Mistake.bad_count
+  Turns.of(number) else fail Mistake.bad_count
+}
+
+fn read_target(island: Island, words: [Str]) -> Square {
+  word = match words {
+    [only] | ["gate", only] => only
+    else => fail Mistake.bad_target
+  }
+
+  square = if word.to_int() is some(gate) {
+    island.find(:gate(gate))
+  } else {
+    Square.from_name(word)
+  }
+
+  square else fail Mistake.bad_target
+}
+
+fn read_move(word: Str) -> Move {
+  if word == "wait" { return :wait }
+  direction = Direction.all.first_where(way => word == way.name or word == way.name[..1])
+  :drive(direction else fail Mistake.unknown)
+}
+
+pub fn parse(island: Island, line: Str) -> Command {
+  lower = line.lower_ascii()
+  words = lower.words().list()
+  match words {
+    [] => :follow_route(1)
+    ["go"] => :follow_route(none)
+    ["go", count] => :follow_route(read_turns(count))
+    ["toss", ..] => :toss(read_target(island, words[1..]))
+    ["try"] => :preview_gates
+    ["try", ..] => :preview(read_target(island, words[1..]))
+    ["route"] => :route
+    ["map"] => :map
+    ["rules"] => :rules
+    ["help"] | ["?"] => :help
+    ["quit"] => :quit
+    [move] => :move(read_move(move), 1)
+    [move, count] => :move(read_move(move), read_turns(count))
+    else => fail Mistake.unknown
+  }
+}

@@ -1,0 +1,21 @@
+import ./helpers { at }
+
+fn typed(line: Str) -> Command { parse(Island("H3M\n..."), line) }
+
+test "commands are read in any case, with any spacing" {
+  expect typed("") == :follow_route(1)
+  expect typed("go") == :follow_route(none)
+  expect typed("  GO \t 12 ") == :follow_route(12)
+  expect typed("w") == :move(:drive(:west), 1)
+  expect typed("North 3") == :move(:drive(:north), 3)
+  expect typed("wait 2") == :move(:wait, 2)
+  expect typed(each("toss 3", "toss gate 3", "toss b1")) == :toss(at("B1"))
+  expect typed("try C2") == :preview(at("C2"))
+  expect typed("try") == :preview_gates
+}
+
+test "a mistake is named" {
+  expect typed(each("fly", "fly 2", "we", "e 1 2", "quit now", "é")) fails :unknown
+  expect typed(each("go 0", "e -1", "wait x", "go 99999999999999999999")) fails :bad_count
+  expect typed(each("toss", "toss 4", "try a0", "toss a1 b1", "toss gate")) fails :bad_target
+}
