@@ -1,0 +1,116 @@
+// Says what an action did, what a toss would do, or why an action was refused.
+import ./board { square_name }
+import ./driving { Obstacle }
+import ./island { Square }
+import ./race { Action, Race, Refusal, Side }
+
+fn shift(before: Race, after: Race, side: Side) -> Text {
+  change = after.arrival(side) - before.arrival(side)
+  if change == 0 { return "no change" }
+  "{change.abs().with_noun("turn", "turns")} {if change > 0 { "later" } else { "sooner" }}"
+}
+
+fn shut_turns(race: Race, gate: Square, now: Size) -> Text {
+  race.herd.closures(gate, now).map(board.turns).join(" and ")
+}
+
+fn taker(before: Race, leaf: Square) -> Size {
+  before.herd.nearest(before.trails, leaf, before.turn())
+}
+
+// Tells which tortoise takes the leaf, which gates that changes, and what it costs each courier.
+pub fn toss_effects(before: Race, after: Race, leaf: Square) -> List<Text> {
+  now = before.turn()
+  index = taker(before, leaf)
+  tortoise = before.herd.tortoises[index]
+  meal = after.herd.tortoises[index].menu(now).first_where(planned => planned.leaf == leaf)
+    else panic("the nearest tortoise takes the leaf")
+  manner = if tortoise.is_diverted_by(before.trails, leaf, now) {
+    "turns aside for it"
+  } else if tortoise.menu(now).is_empty() {
+    "sets off for it"
+  } else {
+    "saves it for later"
+  }
+
+  var lines: List<Text> = ["  {tortoise.name} {manner}, and reaches it on turn {meal.starts}."]
+  for gate in before.island.gates() {
+    turns = shut_turns(after, gate.square, now)
+    if turns == shut_turns(before, gate.square, now) { continue }
+    plan = if turns.is_empty() { "stays open after all" } else { "is shut on turns {turns}" }
+    lines.push("  Gate {gate.number} {plan}.")
+  }
+
+  lines.push(
+    "  You get home: {shift(before, after, :you)}. The rival: {shift(before, after, :rival)}."
+  )
+  lines
+}
+
+// Compares a leaf on each gate, for the side that's to act.
+pub fn gate_lures(race: Race) -> List<Text> {
+  var rows: List<List<Text>> = [["Leaf on", "Tortoise", "Shut on turns", "You", "Rival"]]
+  for gate in race.island.gates() {
+    var after = copy race
+    after.act(:toss(gate.square)) catch Refusal(:tortoise_there | :leaf_there) { continue }
+    rows.push([
+      "gate {gate.number}",
+      race.herd.tortoises[taker(race, gate.square)].name,
+      shut_turns(after, gate.square, race.turn()),
+      shift(race, after, :you),
+      shift(race, after, :rival),
+    ])
+  }
+
+  board.lined_up(rows)
+}
+
+// Returns nothing for a move that's only driving or waiting.
+pub fn of_action(before: Race, action: Action, after: Race) -> List<Text> {
+  side = before.to_act()
+  opening = "Turn {before.turn()}: {if side is :you { "You" } else { "The rival" }}"
+  if action is :toss(leaf) {
+    headline = "{opening} tossed a leaf to {square_name(before.island, leaf)}."
+    return [headline] + toss_effects(before, after, leaf)
+  }
+
+  courier = after.courier(side)
+  if courier.position.stops_made == before.courier(side).position.stops_made { return [] }
+  deed = if courier.has_finished() { "got home to" } else { "delivered a parcel to" }
+  ["{opening} {deed} {square_name(before.island, courier.position.square)}."]
+}
+
+// Announces each gate that a tortoise is about to step on.
+pub fn of_gates(race: Race) -> List<Text> {
+  now = race.turn()
+  race.island.gates().filter_map(gate => {
+    if race.herd.is_on(gate.square, now) { return none }
+    tortoise =
+      try race.herd.tortoises.first_where(walker => walker.square_on(now + 1) == gate.square)
+    "Turn {now}: Gate {gate.number} clangs shut for {tortoise.name}."
+  })
+}
+
+pub fn of_outcome(race: Race) -> Text? {
+  margin = (race.arrival(:you) - race.arrival(:rival)).abs().with_noun("turn", "turns")
+  match try race.outcome() {
+    :won(:you) => "You win by {margin}! The tortoises are unimpressed."
+    :won(:rival) => "The rival wins by {margin}. The tortoises had a lovely day."
+    :dead_heat => "A dead heat! The tortoises are declared the winners."
+  }
+}
+
+pub fn of_obstacle(race: Race, obstacle: Obstacle) -> Text {
+  :shut_gate(gate) = obstacle else return "There's no road that way."
+  if gate == race.you.position.square { return "A tortoise is coming. Drive off the crossing!" }
+  opens = race.herd.closures(gate, race.turn())[0].last + 1
+  "Tortoises have right of way: {square_name(race.island, gate)} opens on turn {opens}."
+}
+
+pub table of_refusal(refusal: Refusal) -> Str {
+  :race_is_over   => "The race is over."
+  :no_leaves      => "You have no lettuce left."
+  :out_of_reach   => "A leaf has to land on the grass or on a gate."
+  :tortoise_there => "There's a tortoise on that square."
+  :leaf_there     => "There's a leaf on that square already."
+}

@@ -1,0 +1,69 @@
+import ./helpers { at }
+import ./island { Island }
+import ./tortoises { Herd, Tortoise }
+
+fn small_race() -> Race {
+  Race(Island("H++++1+M\n........"), Herd([Tortoise("Agatha", at("C2"))]), [:mill])
+}
+
+fn told(edit race: Race, action: Action) -> List<Text> {
+  before = race
+  race.act(action)
+  of_action(before, action, race)
+}
+
+test "a toss is told with its tortoise, its gates and its cost" {
+  var race = small_race()
+  expect told(edit race, :toss(at("F1"))) == [
+    "Turn 1: You tossed a leaf to gate 1.",
+    "  Agatha sets off for it, and reaches it on turn 14.",
+    "  Gate 1 is shut on turns 13-23.",
+    "  You get home: 1 turn later. The rival: no change.",
+  ]
+  expect told(edit race, :toss(at("B2")))[..3] == [
+    "Turn 1: The rival tossed a leaf to B2.",
+    "  Agatha turns aside for it, and reaches it on turn 5.",
+    "  Gate 1 is shut on turns 26-36.",
+  ]
+  expect told(edit race, :toss(at("H2")))[1]
+    == "  Agatha saves it for later, and reaches it on turn 43."
+}
+
+test "the table of lures leaves out a gate that has a leaf" {
+  var race = small_race()
+  expect gate_lures(race) == [
+    "Leaf on  Tortoise  Shut on turns  You           Rival",
+    "gate 1   Agatha    13-23          1 turn later  no change",
+  ]
+
+  race.act(:toss(at("F1")))
+  expect gate_lures(race).size == 1
+}
+
+test "a gate is announced once, and says when it opens" {
+  var race = small_race(), announced = List<Text>()
+  race.act(:toss(at("F1")))
+  while race.turn() < 20 {
+    race.act(:move(:wait))
+    if race.to_act() is :you { announced.append(of_gates(race)) }
+  }
+
+  expect announced == ["Turn 13: Gate 1 clangs shut for Agatha."]
+  expect of_obstacle(race, :shut_gate(at("F1")))
+    == "Tortoises have right of way: gate 1 opens on turn 24."
+}
+
+test "deliveries and the result are told" {
+  var race = small_race(), lines = List<Text>()
+  race.act(:move(:wait))
+  while of_outcome(race) is none {
+    lines.append(told(edit race, :move(race.route(race.to_act())[0])))
+  }
+
+  expect lines == [
+    "Turn 7: The rival delivered a parcel to the Mill.",
+    "Turn 8: You delivered a parcel to the Mill.",
+    "Turn 14: The rival got home to the Harbour.",
+  ]
+  expect of_outcome(race) == "The rival wins by 1 turn. The tortoises had a lovely day."
+}
