@@ -1,0 +1,50 @@
+// The game's instructions.
+import ./race { leaves_each }
+import ./tortoises { turns_per_meal, turns_per_step }
+
+pub const welcome = """
+  Deliver your parcels in order, and get back to the Harbour before your rival,
+  who goes round the other way. Every gate shuts for a crossing tortoise, and you
+  each have a few lettuce leaves. Type rules to see how tortoises choose them.
+  """
+
+pub const prompt = "Your move: Enter, go, n, e, s, w, wait, toss, try or help."
+
+pub const help = """
+  Enter            drive one turn along the suggested route
+  go, go 5         follow that route until there's news, or for at most 5 turns
+  n, e, s, w       drive north, east, south or west. e 4 drives east 4 times
+  wait, wait 3     stay where you are
+  toss 3, toss F7  toss a leaf to gate 3, or to the grass at F7
+  try 3, try F7    see what that toss would do, for free
+  try              compare a leaf on each of the gates, for free
+  route            give directions to the finish, for you and the rival
+  map              show the island again, with its key
+  rules            explain tortoises, gates and the rival
+  quit             give up the race
+  """
+
+pub fn rules() -> Text {
+  """
+    Turns. You act, the rival acts, and the tortoises move. An action is to drive
+    one square, to wait, or to toss one of your {leaves_each} leaves to any free grass or gate.
+    Couriers pass each other freely. Getting home on the same turn is a dead heat.
+
+    Lettuce. A leaf belongs to the tortoise with the fewest steps to walk to it, or
+    in a tie, the first in the alphabet. A tortoise eats its leaves in the order
+    they were tossed, unless a new one is less than half as far as the one it's
+    heading for. Then it eats the new one first.
+
+    Tortoises. One notices a leaf on the turn after the toss. It takes {turns_per_step} turns a
+    step and {turns_per_meal} turns a meal, and then plods home. It takes a shortest way,
+    preferring north, east, south and then west, and crosses roads only at gates.
+
+    Gates. A gate is shut while a tortoise is on it, and on the turn before. Nobody
+    may enter a shut gate or stay on one, not even whoever tossed the leaf.
+
+    Routes. The suggested route is the earliest way home under the tortoises'
+    present plans, and waits where that's quickest. The rival drives its own such
+    route, and tosses the leaf that puts it furthest ahead of you. It can also
+    divert your tortoise, so a lure with a short walk is harder to spoil.
+    """
+}
