@@ -21,9 +21,10 @@ fn view(race: Race) -> List<Text> {
   ["", "Turn {race.turn()}"] + board.show(race)
 }
 
-// Plays your action and the rival's answer, and returns their news. If yours is refused, it fails
-// with nothing changed.
+// Plays your action and the rival's answer, and returns their news.
 fn play_turn(edit race: Race, yours: Action) -> List<Text> {
+  claim if fails { identical(race, old race) }
+
   start = race
   race.act(yours)
   middle = race

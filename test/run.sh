@@ -1,6 +1,27 @@
 #!/bin/sh
 set -e
-# Runs the built program, $PROGRAM, in an empty folder.
+# Plays whole races through the built program, $PROGRAM.
 
-"$PROGRAM" < /dev/null > out
-grep -qF 'Y+R' out
+# Three well-timed leaves beat the rival.
+printf '%s\n' 'toss 1' '' 'go 28' 'toss 5' 'go 13' 'toss 5' 'go 99' | "$PROGRAM" --race 27 > won
+tail -n 1 won | grep -qF 'You win by 10 turns!'
+
+# A courier who never moves loses, however long the wait that's asked for.
+yes 'wait 9223372036854775807' | head -n 9 | "$PROGRAM" --race -9223372036854775808 > idle
+tail -n 1 idle | grep -qF 'The rival wins by'
+
+# Bytes that aren't text, and a line of 10 MB, are only mistakes.
+{ printf '\377\033[2J\n'; head -c 10000000 /dev/zero | tr '\0' x; printf '\r\nquit\r\n'; } | "$PROGRAM" > junk
+[ "$(grep -c "I don't know that command" junk)" = 2 ]
+tail -n 1 junk | grep -qF 'You leave the island'
+
+# The first board is printed before any input comes.
+mkfifo keys
+"$PROGRAM" < keys | {
+  exec 3> keys
+  while read -r line; do
+    case $line in 'Your move'*) echo quit >&3 ;; esac
+    echo "$line"
+  done > talk
+}
+tail -n 1 talk | grep -qF 'You leave the island'
