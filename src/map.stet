@@ -56,14 +56,22 @@ table doubled(line: Char) -> Char {
   else => line
 }
 
+// At a junction, a side road that the route doesn't take stays single.
+fn route_piece(island: Island, square: Square, route: [Square]) -> Text {
+  var lines = ground(island, square).char_list()
+  lines[1] = doubled(lines[1])
+  if square.beside(:west) is some(west) and route.has(west) { lines[0] = doubled(lines[0]) }
+  if square.beside(:east) is some(east) and route.has(east) { lines[2] = doubled(lines[2]) }
+  lines.map(line => "{line}").join("")
+}
+
 // Returns what's drawn over the ground. Whatever is put in later covers what was there.
 fn pieces(race: Race) -> Map<Square, Text> {
   var pieces = Map<Square, Text>()
   now = race.turn()
-  for waypoint in race.next_leg(:you) {
-    square = waypoint.position.square
-    pieces[square] = ground(race.island, square).char_list().map(line => "{doubled(line)}").join("")
-  }
+  you = race.you.position.square
+  route = race.next_leg(:you).map(waypoint => waypoint.position.square) + [you]
+  for square in route { pieces[square] = route_piece(race.island, square, route) }
 
   for tortoise in race.herd.tortoises {
     last_meal = tortoise.menu(now).last() else continue
@@ -91,7 +99,6 @@ fn pieces(race: Race) -> Map<Square, Text> {
 
   for tortoise in race.herd.tortoises { pieces[tortoise.square_on(now)] = "({tortoise.name[..1]})" }
 
-  you = race.you.position.square
   pieces[race.rival.position.square] = "RIV"
   pieces[you] = if you == race.rival.position.square { "Y+R" } else { "YOU" }
   pieces

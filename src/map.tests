@@ -31,3 +31,8 @@ test "leaves, a tortoise's way to them and a shut gate are shown" {
   while race.turn() < 10 { race.act(:move(:wait)) }
   expect draw(race)[3] == " 3  └────#2#────┘"
 }
+
+test "a side road isn't doubled" {
+  race = Race(Island("H..\n++F\nM.."), herd_at(["C1"]), [:mill])
+  expect draw(race)[2] == " 2  ╠────[F]"
+}
