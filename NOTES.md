@@ -15,3 +15,15 @@ SPEC.md is a short brief, so these were decided here. The owner may want them ot
 5. The rival plays by my rules: one action a turn, the same few leaves, and a course just as long.
 6. When the rival tosses a leaf, no other square would have cost me more.
 7. A mistyped or refused command costs me neither a turn nor a leaf.
+
+## Other rules that a player would notice
+The game's own `rules` command gives the pace of a tortoise and how it picks its way.
+
+- Stops count only in order, so driving through a later village delivers nothing.
+- A leaf can be tossed any distance, but not to a square that has a tortoise or a leaf on it.
+- A tortoise eats only its own leaves, and walks through other tortoises.
+- A tortoise that's on its way home has no leaf to hold it, so any new leaf of its own turns it round.
+- Burrows are at least 3 steps from any gate and 8 from each other.
+- The rival tosses when that gains it 5 turns or more. In the last 20 turns, any gain will do if it isn't ahead.
+- A command for several turns stops early if the rival tosses a leaf or the way is barred. The turns already played stand.
+- Quitting, or the end of input, ends the game with exit code 0 and saves nothing. A bad option or unreadable input exits with 2.
