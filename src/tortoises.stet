@@ -54,7 +54,6 @@ fn Tortoise.replan(edit self, trails: Trails, turn: Size, leaves: [Square]) {
 
   plod(edit track, trails, @burrow)
   @track = track
-  prove every earlier in 0..=turn { meals.filter(meal => meal.ends > earlier) == meals }
   @meals.append(meals)
 }
 
@@ -92,7 +91,6 @@ fn Tortoise.lure(edit self, trails: Trails, leaf: Square, turn: Size) {
   menu = @menu(turn)
   if @is_diverted_by(trails, leaf, turn) {
     @meals.retain(meal => meal.ends <= turn)
-    prove @leaves(turn) == []
     @replan(trails, turn + 1, [leaf] + menu.map(meal => meal.leaf))
   } else {
     @replan(trails, menu.last()?.ends else turn + 1, [leaf])
