@@ -30,7 +30,7 @@ These hold for every call that returns.
 
 - No courier drives onto a tortoise or ever shares a square with one, and driving or waiting never changes a tortoise's plans.
 - A leaf goes to the nearest tortoise, or the first of them in a tie, and no other changes its plans. That tortoise puts the leaf first if it's less than half as far as its current one, and otherwise last. No toss changes where a tortoise is on that turn or the next.
-- The route that the search finds is legal under the tortoises' current plans, and no mix of driving and waiting finishes sooner. The race allows exactly the moves that the search is judged by.
+- The suggested route is legal under the tortoises' current plans, and no mix of driving and waiting finishes sooner. The race allows exactly the moves that the route is judged by.
 - The two sides act in turn, a toss costs one leaf and a turn standing still, and a refused action changes nothing.
 - When the rival tosses, no other square that it appraises would give it a greater lead.
 
@@ -38,6 +38,7 @@ These hold for every call that returns.
 
 - Walking distances, and that tortoises really walk to their leaves, eat and go home at the stated pace. These are compared with a turn-by-turn model.
 - That the rival appraises every square, and that its appraisals are right. They're compared with races that are driven out. When it spends a leaf is a rule of thumb.
+- Where the roads lead, and that a stop counts when it's reached in order. The race and the route's proof share that code.
 - That both courses are equally long, and that every search and every race ends.
 - Reading commands, that a mistyped one costs nothing, and all that's printed: the map, the timetable, the directions and the news.
 

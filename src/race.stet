@@ -74,6 +74,12 @@ pub fn Race.course(self, side: Side) -> Course {
 }
 
 pub fn Race.route(self, side: Side) -> List<Move> {
+  spec start = Departure { position: @courier(side).position, turn: @courier(side).turn }
+  claim routes.finishes(@course(side), start, result)
+  claim every other: List<Move> {
+    if routes.finishes(@course(side), start, other) { result.size <= other.size }
+  }
+
   courier = @courier(side)
   routes.fastest(@course(side), Departure { position: courier.position, turn: courier.turn })
 }
@@ -139,6 +145,11 @@ pub fn Race.act(edit self, action: Action) {
 
   claim if succeeds and action is :toss(_) {
     @courier(actor).position == before.position and @courier(actor).leaves == before.leaves - 1
+  }
+
+  // Whoever throws it, a leaf has the same effect on the herd.
+  claim if succeeds and action is :toss(leaf) {
+    @herd == (old @herd).lured(old @trails, leaf, (old self).turn())
   }
 
   if @outcome() is not none { fail Refusal.race_is_over }

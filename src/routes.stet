@@ -101,8 +101,10 @@ pub fn fastest(course: Course, start: Departure) -> List<Move> {
   spec var turn: Int = start.turn
   loop {
     invariant start.turn <= turn and is_drivable(course, start, frontier, turn)
+
     // Nothing that can be reached by now has been missed.
     invariant covers(course, start, turn, seen)
+
     // A position leaves the frontier only when it has nothing more to offer.
     invariant every from in seen { frontier.has(from) or has_no_new_exit(course, from, seen) }
     invariant every from in seen { frontier.has(from) or not course.is_finished(from) }

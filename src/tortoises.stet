@@ -116,11 +116,20 @@ pub fn Herd.nearest(self, trails: Trails, leaf: Square, turn: Size) -> Size {
 
 // This is the one public rule. It isn't told who threw the leaf.
 pub fn Herd.lure(edit self, trails: Trails, leaf: Square, turn: Size) {
-  // The nearest tortoise takes the leaf, and only that one changes its plans.
-  claim @tortoises[(old self).nearest(trails, leaf, turn)].leaves(turn).has(leaf)
+  // The nearest tortoise takes the leaf, first if it's less than half as far and otherwise last.
+  spec taker = (old self).nearest(trails, leaf, turn)
+  spec waiting = (old @tortoises)[taker].leaves(turn)
+  spec square = (old @tortoises)[taker].square_on(turn)
+  claim if waiting.size > 0 and 2 * trails.steps(square, leaf) < trails.steps(square, waiting[0]) {
+    @tortoises[taker].leaves(turn) == [leaf] + waiting
+  } else {
+    @tortoises[taker].leaves(turn) == waiting + [leaf]
+  }
+
+  // Only that one changes its plans.
   claim @tortoises.size == (old @tortoises).size
   claim every index, tortoise in @tortoises {
-    index == (old self).nearest(trails, leaf, turn) or tortoise == (old @tortoises)[index]
+    index == taker or tortoise == (old @tortoises)[index]
   }
 
   // Nobody is surprised on this turn or the next.
@@ -131,6 +140,12 @@ pub fn Herd.lure(edit self, trails: Trails, leaf: Square, turn: Size) {
   }
 
   @tortoises[@nearest(trails, leaf, turn)].lure(trails, leaf, turn)
+}
+
+pub spec fn Herd.lured(self, trails: Trails, leaf: Square, turn: Size) -> Herd {
+  var herd = self
+  herd.lure(trails, leaf, turn)
+  herd
 }
 
 pub fn Herd.is_on(self, square: Square, turn: Int) -> Bool {
