@@ -117,6 +117,19 @@ pub fn Race.next_leg(self, side: Side) -> List<Waypoint> {
   itinerary[..stop + 1]
 }
 
+// A leaf needs a square that a tortoise can reach, and that has no tortoise or leaf on it now. Its
+// thrower stands still for the turn, so it can't be on a shut gate.
+pub spec fn Race.allows_toss(self, leaf: Square) -> Bool {
+  thrower = @courier(@to_act())
+  @outcome() is none
+    and thrower.leaves > 0
+    and not @herd.is_shut(thrower.position.square, thrower.turn)
+    and @trails.has(leaf)
+    and every tortoise in @herd.tortoises {
+      not tortoise.is_on(leaf, thrower.turn) and not tortoise.leaves(thrower.turn).has(leaf)
+    }
+}
+
 fn Race.toss_refusal(self, leaf: Square) -> Refusal? {
   if @courier(@to_act()).leaves == 0 { return :no_leaves }
   if not @trails.has(leaf) { return :out_of_reach }
@@ -143,6 +156,8 @@ pub fn Race.act(edit self, action: Action) {
     @herd == old @herd and @courier(actor).leaves == before.leaves
   }
 
+  // A toss is played exactly when it's allowed, and costs a leaf and a turn standing still.
+  claim if action is :toss(leaf) { succeeds == (old self).allows_toss(leaf) }
   claim if succeeds and action is :toss(_) {
     @courier(actor).position == before.position and @courier(actor).leaves == before.leaves - 1
   }

@@ -57,6 +57,29 @@ test "a leaf needs a free square that a tortoise can reach, and there are only t
   expect race.act(:toss(at("E2"))) fails Refusal.no_leaves
 }
 
+test "a square is taken only while a tortoise or a leaf is on it" {
+  var race = small_race()
+  play(edit race, [(:toss(at("A2")), wait)])  // It's on B2 on turn 5, and eats on turns 8 to 15.
+  turn = each(2, 4, 5, 7, 8, 14, 15, 17, 18, 20, 21)
+  while race.turn() < turn { play(edit race, [(wait, wait)]) }
+  if each(Side.all) is :rival { race.act(wait) }
+
+  name = each("A2", "B2", "C2")
+  tortoise = match turn {
+    8..=17 => "A2"
+    5..=7 | 18..=20 => "B2"
+    else => "C2"
+  }
+
+  if name == tortoise {
+    expect race.act(:toss(at(name))) fails Refusal.tortoise_there
+  } else if name == "A2" and turn < 8 {
+    expect race.act(:toss(at(name))) fails Refusal.leaf_there
+  } else {
+    expect race.act(:toss(at(name))) succeeds
+  }
+}
+
 test "a courier can't stop to toss on a gate that has shut" {
   var race = small_race()
   play(edit race, [(wait, :toss(at("C1"))), (east, wait), (east, wait)])

@@ -24,14 +24,14 @@ pub fn Tortoise.new(name: Str, burrow: Square) -> Tortoise {
 
 pub fn Tortoise.square_on(self, turn: Int) -> Square { @track.get(turn) else @burrow }
 
-spec fn Tortoise.is_on(self, square: Square, turn: Int) -> Bool {
+pub spec fn Tortoise.is_on(self, square: Square, turn: Int) -> Bool {
   square == if 0 <= turn < @track.size { @track[turn] } else { @burrow }
 }
 
 // The leaves that it has yet to finish, in the order that it will eat them.
 pub fn Tortoise.menu(self, turn: Size) -> List<Meal> { @meals.filter(meal => meal.ends > turn) }
 
-spec fn Tortoise.leaves(self, turn: Int) -> [Square] {
+pub spec fn Tortoise.leaves(self, turn: Int) -> [Square] {
   @meals.filter(meal => meal.ends > turn).map(meal => meal.leaf)
 }
 
@@ -153,6 +153,8 @@ pub fn Herd.is_on(self, square: Square, turn: Int) -> Bool {
 }
 
 pub fn Herd.has_leaf_on(self, square: Square, turn: Size) -> Bool {
+  claim result == any tortoise in @tortoises { tortoise.leaves(turn).has(square) }
+
   @tortoises.any(tortoise => tortoise.menu(turn).any(meal => meal.leaf == square))
 }
 
