@@ -20,6 +20,7 @@ SPEC.md is a short brief, so these were decided here. The owner may want them ot
 The game's own `rules` command gives the pace of a tortoise and how it picks its way.
 
 - Stops count only in order, so driving through a later village delivers nothing.
+- Of equally fast routes, the one suggested can change as a courier drives, and the gates that it's due at change with it. The turn of each stop doesn't.
 - A leaf can be tossed any distance, but not to a square that has a tortoise or a leaf on it.
 - A tortoise eats only its own leaves, and walks through other tortoises.
 - A tortoise that's on its way home has no leaf to hold it, so any new leaf of its own turns it round.

@@ -13,6 +13,21 @@ pub fn Course.is_finished(self, position: Position) -> Bool { position.stops_mad
 
 // Returns where the road leads, whatever the gates are doing.
 pub fn Course.exit(self, from: Position, direction: Direction) -> Position? {
+  // A courier drives one square, and can use every road and nothing else.
+  claim (result is not none)
+    == (from.square.beside(direction) is some(next)
+      and @island.tile(next) is :road | :gate(_) | :place(_))
+  claim if result is some(to) {
+    to.square.column == from.square.column + direction.across
+      and to.square.row == from.square.row + direction.down
+  }
+
+  // A stop counts just when it's the next one.
+  claim if result is some(to) {
+    is_delivery = @island.tile(to.square) is :place(place) and @stops.get(from.stops_made) == place
+    to.stops_made == from.stops_made + if is_delivery { 1 } else { 0 }
+  }
+
   square = try from.square.beside(direction)
   tile = @island.tile(square)
   if not tile.is_drivable() { return none }

@@ -73,8 +73,12 @@ pub fn Race.course(self, side: Side) -> Course {
   Course { island: @island, herd: @herd, stops: @courier(side).stops }
 }
 
+pub spec fn Race.departure(self, side: Side) -> Departure {
+  Departure { position: @courier(side).position, turn: @courier(side).turn }
+}
+
 pub fn Race.route(self, side: Side) -> List<Move> {
-  spec start = Departure { position: @courier(side).position, turn: @courier(side).turn }
+  spec start = @departure(side)
   claim routes.finishes(@course(side), start, result)
   claim every other: List<Move> {
     if routes.finishes(@course(side), start, other) { result.size <= other.size }
@@ -86,15 +90,52 @@ pub fn Race.route(self, side: Side) -> List<Move> {
 
 // The turn on which this side finishes, if it takes its fastest route and no more leaves are
 // tossed.
-pub fn Race.arrival(self, side: Side) -> Int { @courier(side).turn + @route(side).size - 1 }
+pub fn Race.arrival(self, side: Side) -> Int {
+  // Some moves finish with one on that turn, and none finish on an earlier turn.
+  spec start = @departure(side)
+  claim any moves: List<Move> {
+    routes.finishes(@course(side), start, moves) and start.turn + moves.size - 1 == result
+  }
+
+  claim every moves: List<Move> {
+    if routes.finishes(@course(side), start, moves) { start.turn + moves.size - 1 >= result }
+  }
+
+  @courier(side).turn + @route(side).size - 1
+}
 
 // Where a move on the fastest route ends.
 pub data Waypoint { turn: Size, move: Move, position: Position, is_stop: Bool }
 
+// Each waypoint is where its move really leads from the one before, a turn later.
+spec fn is_followed(course: Course, start: Departure, waypoints: [Waypoint]) -> Bool {
+  every index, waypoint in waypoints {
+    before = if index == 0 { start.position } else { waypoints[index - 1].position }
+    waypoint.turn == start.turn + index
+      and course.after_move(before, waypoint.turn, waypoint.move) == waypoint.position
+      and waypoint.is_stop == (waypoint.position.stops_made > before.stops_made)
+  }
+}
+
 pub fn Race.itinerary(self, side: Side) -> List<Waypoint> {
+  claim result.map(waypoint => waypoint.move) == @route(side)
+  claim is_followed(@course(side), @departure(side), result)
+
+  // It ends with the last stop on the turn of arrival, so directions by stops leave nothing out.
+  claim if result.last() is some(end) {
+    end.is_stop and @course(side).is_finished(end.position) and end.turn == @arrival(side)
+  }
+
   courier = @courier(side)
+  route = @route(side)
   var itinerary = List<Waypoint>(), before = courier.position
-  for index, move in @route(side) {
+  for index, move in route {
+    invariant itinerary.map(waypoint => waypoint.move) == route[..index]
+    invariant is_followed(@course(side), @departure(side), itinerary)
+    invariant before == if index == 0 { courier.position } else { itinerary[index - 1].position }
+    invariant routes.end_of(@course(side), @departure(side), route[..index]) == before
+    invariant if index > 0 and @course(side).is_finished(before) { itinerary[index - 1].is_stop }
+
     turn = courier.turn + index
     position = @course(side).move(before, turn, move) catch _ { panic("a route can be driven") }
     itinerary.push(Waypoint {

@@ -1,9 +1,6 @@
-import ./helpers { at, herd_at }
+import ./helpers { at, follow_route, herd_at }
 import ./island { Island }
-import ./race { Side }
 import ./setup
-
-fn follow_route(race: Race, side: Side) -> Action { :move(race.route(side).first() else :wait) }
 
 // Measures the rival's lead by driving the race out, and not by asking for a forecast.
 fn lead_when_driven(take race: Race) -> Int {

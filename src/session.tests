@@ -1,4 +1,5 @@
-import ./helpers { at, herd_at }
+import random
+import ./helpers { any_leaf, at, follow_route, herd_at, race_under_way }
 import ./island { Island }
 import ./setup
 
@@ -67,6 +68,79 @@ test "a preview says just what the toss then does" {
   target = each("1", "5", "9", "k6")
   preview = game.reply("try {target}")
   expect game.reply("toss {target}")[1..preview.size] == preview[1..]
+}
+
+// The rival has spent its leaves, so the tortoises' plans will hold for the rest of the game.
+fn settled_game(number: Int) -> Session {
+  var race = race_under_way(number), rng = random.new(number)
+  while race.rival.leaves > 0 {
+    race.act(follow_route(race, :you))
+    race.act(:toss(any_leaf(race, edit rng))) catch _ { race.act(follow_route(race, :rival)) }
+  }
+
+  Session(race)
+}
+
+data Leg { stop: Text, turn: Int, commands: List<Text> }
+
+// Reads a line such as "To the Mill by turn 17: east 2, wait 11, east 3."
+fn read_leg(line: Str) -> Leg? {
+  (stop, rest) = (try line.strip_prefix("To ")).cut_text(" by turn ")
+  (turn, runs) = (try rest).cut_text(": ")
+  commands = (try (try runs).strip_suffix(".")).split_text(", ").map(run => Text(run))
+  Leg { stop, turn: try turn.to_int(), commands }
+}
+
+fn printed_arrival(screen: [Text], title: Str) -> Int {
+  line = screen.first_where(line => line.starts_with(title) and line.contains("home on turn"))
+  line?.words().last()?.to_int() else panic("the standings are printed")
+}
+
+type Driver = type_directions | press_enter
+
+fn expect_stops_as_printed(take game: Session, driver: Driver) {
+  screen = game.reply("map")
+  directions = game.reply("route").split_where(line => line == "The rival:")[0][1..]
+  legs = directions.map(line => read_leg(line) else panic("not a line of directions"))
+  stops = game.race.you.stops[game.race.you.position.stops_made..]
+  expect legs.map(leg => leg.stop) == stops.map(stop => "the {stop.title}")
+  expect screen.last() == directions[0]
+
+  home = printed_arrival(screen, "You")
+  rival_home = printed_arrival(screen, "Rival")
+  expect legs.last()?.turn == home
+
+  commands: List<Text> = match driver {
+    :type_directions => legs.flat_map(leg => leg.commands)
+    :press_enter => List.filled(home - game.race.turn() + 1, Text(""))
+  }
+
+  var told = List<Text>()
+  for command in commands {
+    if not game.is_over() { told.append(game.reply(command)) }
+  }
+
+  // The game ends when either courier gets home.
+  expect game.is_over() and game.race.turn() == min(home, rival_home) + 1
+  for leg in legs {
+    deed = if leg.turn == home { "got home to" } else { "delivered a parcel to" }
+    expect told.has("Turn {leg.turn}: You {deed} {leg.stop}.") == (leg.turn <= rival_home)
+  }
+
+  expect told.has("Turn {rival_home}: The rival got home to the Harbour.") == (rival_home <= home)
+}
+
+test "typing the printed directions makes each stop on the printed turn" (number: Int) {
+  expect_stops_as_printed(settled_game(number), :type_directions)
+}
+
+test "pressing Enter makes each stop on the printed turn" (number: Int) {
+  expect_stops_as_printed(settled_game(number), :press_enter)
+}
+
+test "the printed turns hold when the suggestion changes to an equally fast route" {
+  // In each of these, it turns back after a few squares to wait at another gate.
+  expect_stops_as_printed(settled_game(each(349, 472)), :press_enter)
 }
 
 type Count = Int where 1 <= it <= 9
