@@ -25,6 +25,6 @@ The game's own `rules` command gives the pace of a tortoise and how it picks its
 - A tortoise eats only its own leaves, and walks through other tortoises.
 - A tortoise that's on its way home has no leaf to hold it, so any new leaf of its own turns it round.
 - Burrows are at least 3 steps from any gate and 8 from each other.
-- The rival tosses when that gains it 5 turns or more. In the last 20 turns, any gain will do if it isn't ahead.
+- The rival tosses when that gains it 5 turns or more. If it isn't ahead, and you're due home at most 20 turns after this one, any gain will do.
 - A command for several turns stops early if the rival tosses a leaf or the way is barred. The turns already played stand.
 - Quitting, or the end of input, ends the game with exit code 0 and saves nothing. A bad option or unreadable input exits with 2.

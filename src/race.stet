@@ -179,6 +179,13 @@ fn Race.toss_refusal(self, leaf: Square) -> Refusal? {
   none
 }
 
+// The race after an action. One that's refused leaves it as it is.
+pub spec fn Race.after(self, action: Action) -> Race {
+  var race = self
+  race.act(action) catch _ {}
+  race
+}
+
 // Plays the action for whichever side is next. A courier stands still to toss.
 pub fn Race.act(edit self, action: Action) {
   spec actor = (old self).to_act()

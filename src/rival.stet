@@ -10,8 +10,18 @@ data Lure { leaf: Square, lead: Int }
 
 fn lead(race: Race) -> Int { race.arrival(:you) - race.arrival(:rival) }
 
+spec fn lead_after_toss(race: Race, leaf: Square) -> Int {
+  after = race.after(:toss(leaf))
+  after.arrival(:you) - after.arrival(:rival)
+}
+
 // Returns none if a leaf can't be tossed there.
 fn appraise(race: Race, leaf: Square) -> Lure? {
+  claim (result is not none) == race.allows_toss(leaf)
+  claim if result is some(lure) {
+    lure.leaf == leaf and lure.lead == lead_after_toss(race, leaf)
+  }
+
   var after = copy race
   after.act(:toss(leaf)) catch _ { return none }
   Lure { leaf, lead: lead(after) }
@@ -35,6 +45,24 @@ fn is_worth_a_leaf(lead_now: Int, lead_after: Int, turns_left: Int) -> Bool {
 pub fn choose(race: Race) -> Action {
   require race.to_act() == :rival
   claim if result is :toss(leaf) { best_lure(race) is some(best) and best.leaf == leaf }
+
+  // A toss is allowed, and no other that's allowed would give it a greater lead.
+  claim if result is :toss(leaf) {
+    race.allows_toss(leaf) and every other: Square {
+      if race.allows_toss(other) { lead_after_toss(race, other) <= lead_after_toss(race, leaf) }
+    }
+  }
+
+  // It tosses just when some leaf gains 5 turns, or gains any when it's late and it isn't ahead.
+  spec yours = race.arrival(:you)
+  spec its = race.arrival(:rival)
+  spec enough = if yours <= its and yours <= race.rival.turn + 20 { 1 } else { 5 }
+  claim if result is :toss(leaf) { lead_after_toss(race, leaf) >= yours - its + enough }
+  claim if result is :move(_) {
+    every leaf: Square {
+      if race.allows_toss(leaf) { lead_after_toss(race, leaf) < yours - its + enough }
+    }
+  }
 
   turns_left = min(race.arrival(:you), race.arrival(:rival)) - race.turn()
   if best_lure(race) is some(lure) and is_worth_a_leaf(lead(race), lure.lead, turns_left) {

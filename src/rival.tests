@@ -1,4 +1,4 @@
-import ./helpers { at, follow_route, herd_at }
+import ./helpers { at, follow_route, herd_at, race_under_way }
 import ./island { Island }
 import ./setup
 
@@ -27,10 +27,20 @@ test "it saves a leaf for a large gain, unless it isn't winning near the end" {
   expect not is_worth_a_leaf(1, 2, 20) and not is_worth_a_leaf(-3, -3, 20)
 }
 
-test "no other square would have cost you more, when the race is driven out" {
-  var race = setup.numbered_race(each(2, 11))
+test "the last 20 turns are counted from now, however late the race is" {
+  // Shutting the gate gains only 3 turns, since there's a short way round it.
+  var race = Race(Island("........\nF1H++++M\n+++~~~~~"), herd_at(["D1"]), [:mill, :fort])
+  first_turn = each(1, 40)
+  while race.turn() < first_turn { race.act(:move(:wait)) }
   race.act(follow_route(race, :you))
-  :toss(chosen) = choose(race) else panic("these races open with a toss")
+  :toss(leaf) = choose(race) else panic("any gain will do")
+  race.act(:toss(leaf))
+  expect lead_when_driven(race) == 3
+}
+
+// Returns the square that the rival chose.
+fn expect_best_toss(race: Race) -> Square {
+  :toss(chosen) = choose(race) else panic("the rival tosses here")
   var best = copy race
   best.act(:toss(chosen))
   cost = lead_when_driven(best)
@@ -41,6 +51,23 @@ test "no other square would have cost you more, when the race is driven out" {
     other.act(:toss(leaf)) catch _ { continue }
     expect lead_when_driven(other) <= cost
   }
+
+  chosen
+}
+
+test "no other square would have cost you more, when the race is driven out" {
+  set_time_limit(120s)
+  var race = setup.numbered_race(each(2, 11))
+  race.act(follow_route(race, :you))
+  _ = expect_best_toss(race)
+}
+
+test "nor would one in mid-race, when the best leaf is on the grass and tortoises are busy" {
+  set_time_limit(120s)
+  var race = race_under_way(each(76, 102))
+  race.act(follow_route(race, :you))
+  expect race.herd.tortoises.count(tortoise => not tortoise.menu(race.turn()).is_empty()) >= 2
+  expect race.island.tile(expect_best_toss(race)) == :grass
 }
 
 test "it plays only legal actions, and beats a courier who never tosses" {
