@@ -80,6 +80,10 @@ pub spec fn Race.departure(self, side: Side) -> Departure {
 pub fn Race.route(self, side: Side) -> List<Move> {
   spec start = @departure(side)
   claim routes.finishes(@course(side), start, result)
+  claim if result.first() is some(move) {
+    @course(side).after_move(start.position, start.turn, move) is not none
+  }
+
   claim every other: List<Move> {
     if routes.finishes(@course(side), start, other) { result.size <= other.size }
   }
@@ -91,12 +95,9 @@ pub fn Race.route(self, side: Side) -> List<Move> {
 // The turn on which this side finishes, if it takes its fastest route and no more leaves are
 // tossed.
 pub fn Race.arrival(self, side: Side) -> Int {
-  // Some moves finish with one on that turn, and none finish on an earlier turn.
+  // The route's last move is on that turn, and no moves finish on an earlier one.
   spec start = @departure(side)
-  claim any moves: List<Move> {
-    routes.finishes(@course(side), start, moves) and start.turn + moves.size - 1 == result
-  }
-
+  claim start.turn + @route(side).size - 1 == result
   claim every moves: List<Move> {
     if routes.finishes(@course(side), start, moves) { start.turn + moves.size - 1 >= result }
   }
@@ -179,19 +180,17 @@ fn Race.toss_refusal(self, leaf: Square) -> Refusal? {
   none
 }
 
-// The race after an action. One that's refused leaves it as it is.
-pub spec fn Race.after(self, action: Action) -> Race {
-  var race = self
-  race.act(action) catch _ {}
-  race
-}
-
 // Plays the action for whichever side is next. A courier stands still to toss.
 pub fn Race.act(edit self, action: Action) {
   spec actor = (old self).to_act()
   spec before = (old self).courier(actor)
   claim if fails { identical(self, old self) }
-  claim if succeeds { @to_act() != actor }
+  claim if succeeds {
+    @to_act() != actor and @courier(actor).turn == before.turn + 1
+  }
+
+  claim identical(@island, old @island) and identical(@trails, old @trails)
+  claim @courier(actor).stops == before.stops
   claim if actor is :you { @rival == old @rival } else { @you == old @you }
 
   // A move is played exactly when the rules of the road allow it, and no tortoise takes any notice.
@@ -229,4 +228,39 @@ pub fn Race.act(edit self, action: Action) {
   courier.position = position
   courier.turn += 1
   if action is :toss(_) { courier.leaves -= 1 }
+}
+
+// Returns the race after an action, or none if it's refused. This is for claims, which can't call
+// `act` themselves.
+pub fn Race.after(self, action: Action) -> Race? {
+  var race = copy self
+  race.act(action) catch _ { return none }
+  race
+}
+
+// The route is worked out afresh on every turn. Whoever takes its first move is still due home on
+// the same turn, and so is the other side. So, turn after turn, both get home when they were told.
+pub proof fn the_route_keeps_its_promise(race: Race, move: Move, side: Side) {
+  require race.route(race.to_act()).first() == move
+  claim if race.after(:move(move)) is some(next) and next.route(side) returns _ {
+    next.arrival(side) == race.arrival(side)
+  }
+
+  if race.after(:move(move)) is some(next) and next.route(side) returns rest {
+    course = race.course(side)
+    start = race.departure(side)
+    prove identical(next.course(side), course)
+    if side == race.to_act() {
+      route = race.route(side)
+      prove [move] + route[1..] == route
+      routes.first_move(course, start, move, next.departure(side), route[1..])
+      routes.first_move(course, start, move, next.departure(side), rest)
+      prove routes.finishes(course, start, [move] + rest)
+      prove routes.finishes(course, next.departure(side), route[1..])
+      prove rest.size == route.size - 1
+    } else {
+      prove next.departure(side) == start
+      prove if race.route(side) returns route { rest.size == route.size }
+    }
+  }
 }

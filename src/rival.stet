@@ -11,7 +11,7 @@ data Lure { leaf: Square, lead: Int }
 fn lead(race: Race) -> Int { race.arrival(:you) - race.arrival(:rival) }
 
 spec fn lead_after_toss(race: Race, leaf: Square) -> Int {
-  after = race.after(:toss(leaf))
+  after = race.after(:toss(leaf)) else race
   after.arrival(:you) - after.arrival(:rival)
 }
 
@@ -31,6 +31,13 @@ fn best_lure(race: Race) -> Lure? {
   claim if result is some(best) { appraise(race, best.leaf) == best }
   claim every leaf in race.trails.squares() {
     if appraise(race, leaf) is some(other) { result is some(best) and other.lead <= best.lead }
+  }
+
+  // The squares that it tries are all of those that a toss is allowed to.
+  claim every leaf: Square {
+    if race.allows_toss(leaf) {
+      result is some(best) and lead_after_toss(race, leaf) <= best.lead
+    }
   }
 
   race.trails.squares().filter_map(leaf => appraise(race, leaf)).max_by(lure => lure.lead)
@@ -62,6 +69,12 @@ pub fn choose(race: Race) -> Action {
     every leaf: Square {
       if race.allows_toss(leaf) { lead_after_toss(race, leaf) < yours - its + enough }
     }
+  }
+
+  // Any other action is a legal move, and the first of its fastest route.
+  claim if result is :move(move) {
+    race.course(:rival).after_move(race.rival.position, race.rival.turn, move) is not none
+      and race.route(:rival).first() == move
   }
 
   turns_left = min(race.arrival(:you), race.arrival(:rival)) - race.turn()

@@ -8,6 +8,10 @@ pub data Departure { position: Position, turn: Size }
 
 // Returns where these moves end, one on each turn, or none if any of them isn't allowed.
 pub spec fn end_of(course: Course, start: Departure, moves: [Move]) -> Position? {
+  claim if result is not none and moves.first() is some(first) {
+    course.after_move(start.position, start.turn, first) is not none
+  }
+
   last = moves.last() else return start.position
   before = try end_of(course, start, moves[..moves.size - 1])
   course.after_move(before, start.turn + moves.size - 1, last)
@@ -15,6 +19,21 @@ pub spec fn end_of(course: Course, start: Departure, moves: [Move]) -> Position?
 
 pub spec fn finishes(course: Course, start: Departure, moves: [Move]) -> Bool {
   end_of(course, start, moves) is some(end) and end.stops_made >= course.stops.size
+}
+
+// To make a move and then go on from where it ends is to make all of those moves from the start.
+pub proof fn first_move(
+  course: Course,
+  start: Departure,
+  move: Move,
+  next: Departure,
+  rest: [Move],
+) {
+  require course.after_move(start.position, start.turn, move) == next.position
+  require next.turn == start.turn + 1
+  claim end_of(course, start, [move] + rest) == end_of(course, next, rest)
+
+  if rest.size > 0 { first_move(course, start, move, next, rest[..rest.size - 1]) }
 }
 
 // The positions that may have an exit left to try, each with the moves that end there.
