@@ -1,4 +1,6 @@
-import ./helpers { at, herd_at }
+import ./driving { Obstacle, Position }
+import ./helpers { at, herd_at, race_under_way }
+import ./island { Direction }
 import ./tortoises { Herd }
 
 test "the board gives the standings, each closure and a route that waits" {
@@ -44,4 +46,73 @@ test "a tortoise's plan is told from its first leaf until it's home" {
   }
 
   expect tortoise_plan(race, race.herd.tortoises[0]) == expected
+}
+
+// Reads the turns in one gate's column of the printed timetable, from each row with this heading.
+fn printed_turns(screen: [Text], heading: Str, gate: Gate) -> List<Int> {
+  var turns = List<Int>()
+  for line in screen {
+    cells = (line.strip_prefix("{heading} ") else continue).words().list()
+    if cells[gate.number - 1] == "-" { continue }
+    for spell in cells[gate.number - 1].split(',') {
+      ends = spell.split('-').map(end => end.to_int() else panic("not a turn"))
+      for turn in ends[0]..=ends[ends.size - 1] { turns.push(turn) }
+    }
+  }
+
+  turns
+}
+
+// Tries to drive onto the gate from the road beside it.
+fn is_barred(race: Race, gate: Gate, turn: Size) -> Bool {
+  (out, back) = if race.island.tile(Square { ..gate.square, row: gate.square.row - 1 }) is :road {
+    (Direction.north, Direction.south)
+  } else {
+    (Direction.west, Direction.east)
+  }
+
+  square = gate.square.beside(out) else panic("a gate has a road on each side")
+  _ = race.course(:you)
+      .move(Position { square, stops_made: 0 }, turn, :drive(back)) catch Obstacle(:shut_gate(_)) {
+    return true
+  }
+
+  false
+}
+
+test "a gate refuses a courier on just the turns that are printed" (number: Int) {
+  race = race_under_way(number)
+  screen = show(race)
+  map_text = map.draw(race).join("")
+
+  // No walk is 60 steps long, so six leaves are eaten and every tortoise is home by then.
+  horizon = race.turn() + 7 * (60 * 3 + 7)
+  for gate in race.island.gates() {
+    var barred = List<Int>()
+    for turn in race.turn()..horizon {
+      if is_barred(race, gate, turn) { barred.push(turn) }
+    }
+
+    expect printed_turns(screen, "Shut", gate) == barred
+    is_covered = race.herd.is_on(gate.square, race.turn())
+      or Side.all.any(side => race.courier(side).position.square == gate.square)
+    expect map_text.contains("#{gate.number}#") == (barred.has(race.turn()) and not is_covered)
+  }
+}
+
+test "a courier who drives the route is at each gate when the timetable says" (number: Int) {
+  race = race_under_way(number)
+  screen = show(race)
+  for side in Side.all {
+    var position = race.courier(side).position, visits = List<(Square, Int)>()
+    for index, move in race.route(side) {
+      position = race.course(side).move(position, race.turn() + index, move)
+      visits.push((position.square, race.turn() + index))
+    }
+
+    for gate in race.island.gates() {
+      expect printed_turns(screen, "{title(side)} due", gate)
+        == visits.filter(visit => visit.0 == gate.square).map(visit => visit.1)
+    }
+  }
 }

@@ -139,6 +139,8 @@ pub fn Herd.lure(edit self, trails: Trails, leaf: Square, turn: Size) {
     }
   }
 
+  claim every gate: Square { @is_shut(gate, turn) == (old self).is_shut(gate, turn) }
+
   @tortoises[@nearest(trails, leaf, turn)].lure(trails, leaf, turn)
 }
 
@@ -171,11 +173,38 @@ pub fn Herd.shuts(self, gate: Square, turn: Size) -> Bool {
 
 pub data Closure { first: Size, last: Size }
 
+spec fn is_listed(closures: [Closure], turn: Int) -> Bool {
+  any closure in closures { closure.first <= turn <= closure.last }
+}
+
+// The spells are in order, with an open turn between each and the next.
+spec fn are_apart(closures: [Closure]) -> Bool {
+  every index, closure in closures {
+    closure.first <= closure.last and (index == 0 or closures[index - 1].last + 1 < closure.first)
+  }
+}
+
 // Lists the spells from `now` on in which a gate is shut, unless another leaf is tossed.
 pub fn Herd.closures(self, gate: Square, now: Size) -> List<Closure> {
+  // It lists every turn to come on which the rules of the road bar the gate, and no other. A burrow
+  // would be shut for good, but none is dug at a gate.
+  claim if every tortoise in @tortoises { tortoise.burrow != gate } {
+    every turn: Int {
+      is_listed(result, turn) == (turn >= now and @is_shut(gate, turn))
+    }
+  }
+
+  claim are_apart(result)
+
   all_home = @tortoises.map(tortoise => tortoise.track.size).max() else panic("a herd isn't empty")
   var closures = List<Closure>()
   for turn in now..all_home {
+    invariant are_apart(closures)
+    invariant every closure in closures { closure.last < turn }
+    invariant every other: Int {
+      is_listed(closures, other) == (now <= other < turn and @is_shut(gate, other))
+    }
+
     if not @shuts(gate, turn) { continue }
     if edit closures.last() is some(closure) and closure.last == turn - 1 {
       closure.last = turn
