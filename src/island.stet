@@ -69,9 +69,24 @@ pub fn Island.tile(self, square: Square) -> Tile {
 
 // Lists the squares in reading order.
 pub fn Island.squares(self) -> List<Square> {
+  claim every square: Square { result.has(square) or @tile(square) == :sea }
+
   var squares = List<Square>()
   for row, tiles in @rows {
-    for column in 0..tiles.size { squares.push(Square { column, row }) }
+    invariant every square: Square {
+      squares.has(square) or square.row >= row or @tile(square) == :sea
+    }
+
+    for column in 0..tiles.size {
+      invariant every square: Square {
+        squares.has(square)
+          or square.row > row
+          or (square.row == row and square.column >= column)
+          or @tile(square) == :sea
+      }
+
+      squares.push(Square { column, row })
+    }
   }
 
   squares
