@@ -1,7 +1,7 @@
 // Where the tortoises will be, which leaves they go for, and when that shuts a gate. Couriers play
 // no part here, so a tortoise never waits for one.
 import ./island { Square }
-import ./trails { Trails }
+import ./trails { Trails, are_neighbours }
 
 pub const turns_per_step = 3
 pub const turns_per_meal = 7
@@ -16,6 +16,25 @@ pub type Tortoise {
   pub readonly burrow: Square,
   track: List<Square>,  // Its square on each turn of the race. After the last, it's at its burrow.
   meals: List<Meal>,
+}
+  // It never jumps, and its track ends at home.
+  claim is_unbroken(@track) and (@track.last() else @burrow) == @burrow
+  // It's really at each leaf for the whole of the meal, and eats one at a time.
+  claim is_at_meals(@track, @meals)
+
+spec fn is_unbroken(track: [Square]) -> Bool {
+  every turn in 1..track.size {
+    track[turn] == track[turn - 1] or are_neighbours(track[turn - 1], track[turn])
+  }
+}
+
+spec fn is_at_meals(track: [Square], meals: [Meal]) -> Bool {
+  every index, meal in meals {
+    meal.ends == meal.starts + 7
+      and meal.ends < track.size
+      and (every turn in meal.starts..=meal.ends { track[turn] == meal.leaf })
+      and every earlier in 0..index { meals[earlier].ends <= meal.starts }
+  }
 }
 
 pub fn Tortoise.new(name: Str, burrow: Square) -> Tortoise {
@@ -37,6 +56,7 @@ pub spec fn Tortoise.leaves(self, turn: Int) -> [Square] {
 
 // Drops the track after `turn`, and plans from there to eat these leaves and go home.
 fn Tortoise.replan(edit self, trails: Trails, turn: Size, leaves: [Square]) {
+  proved require every meal in @meals { meal.ends <= turn }
   claim every earlier in 0..=turn { @square_on(earlier) == (old self).square_on(earlier) }
   claim every earlier in 0..=turn { @leaves(earlier) == (old self).leaves(earlier) + leaves }
 
@@ -44,7 +64,10 @@ fn Tortoise.replan(edit self, trails: Trails, turn: Size, leaves: [Square]) {
   var meals = List<Meal>()
   for index, leaf in leaves {
     invariant meals.map(meal => meal.leaf) == leaves[..index]
-    invariant every meal in meals { meal.ends > turn }
+    invariant every meal in meals { meal.starts >= turn }
+    invariant is_unbroken(track) and is_at_meals(track, meals)
+    invariant track.size > turn
+      and every earlier in 0..=turn { track[earlier] == @square_on(earlier) }
 
     plod(edit track, trails, leaf)
     starts = track.size - 1
@@ -59,9 +82,19 @@ fn Tortoise.replan(edit self, trails: Trails, turn: Size, leaves: [Square]) {
 
 fn plod(edit track: List<Square>, trails: Trails, goal: Square) {
   claim track.size >= (old track).size and track[..(old track).size] == old track
+  claim if is_unbroken(old track) { is_unbroken(track) }
+
+  // It gets there by a shortest walk, at three turns a step.
+  spec from = (old track)[(old track).size - 1]
+  claim track.last() == goal and track.size == (old track).size + 3 * trails.steps(from, goal)
 
   var square = track[track.size - 1]
-  for next in trails.walk(square, goal) {
+  walk = trails.walk(square, goal)
+  for index, next in walk {
+    invariant track.size == (old track).size + 3 * index and track[..(old track).size] == old track
+    invariant track.last() == square and square == if index == 0 { from } else { walk[index - 1] }
+    invariant if is_unbroken(old track) { is_unbroken(track) }
+
     track.grow_by(turns_per_step - 1, square)
     track.push(next)
     square = next
