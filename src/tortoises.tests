@@ -1,5 +1,7 @@
+import random
 import ./helpers { at, herd_at }
 import ./island { Island }
+import ./setup
 
 // One row of grass from A1 to M1, with a gate at E1.
 fn strip() -> Trails { Trails(Island("....1........")) }
@@ -61,49 +63,120 @@ test "a tortoise finishes its meal, but turns back at once on its way home" {
   expect herd.tortoises[0].menu(37).map(meal => meal.starts) == [47]
 }
 
-type Gap = Int where 0 <= it <= 12
-type StripColumn = Int where 0 <= it <= 12
+// Measures walks by flooding the island from the goal, and shares nothing with Trails.
+fn flood(island: Island, goal: Square) -> Map<Square, Int> {
+  var steps = Map<Square, Int>(), edge: List<Square> = [goal], distance = 0
+  while not edge.is_empty() {
+    for square in edge { steps[square] = distance }
+    edge = Set.of(edge.flat_map(around)).keys().filter(square => {
+      island.tile(square) is :grass | :gate(_) and not steps.has(square)
+    })
+
+    distance += 1
+  }
+
+  steps
+}
+
+// North, east, south and west, in that order.
+fn around(square: Square) -> List<Square> {
+  ways: List<(Int, Int)> = [(0, -1), (1, 0), (0, 1), (-1, 0)]
+  ways.filter_map(((across, down)) => {
+    column = square.column + across
+    row = square.row + down
+    if 0 <= column < 26 and row >= 0 { Square { column, row } } else { none }
+  })
+}
 
 // The model is a tortoise that knows only its square and its list of leaves, and decides turn by
 // turn, as the rules tell it.
-data Plodder { burrow: Int, column: Int, leaves: List<Int>, effort: Int = 0 }
+data Plodder { burrow: Square, square: Square, leaves: List<Square> = [], effort: Int = 0 }
 
-fn Plodder.tick(edit self) {
+data Model { plodders: List<Plodder>, steps_to: Map<Square, Map<Square, Int>> }
+
+fn Plodder.tick(edit self, steps_to: Map<Square, Map<Square, Int>>) {
   goal = @leaves.first() else @burrow
-  if @column == goal and @leaves.is_empty() { return }
+  if @square == goal and @leaves.is_empty() { return }
   @effort += 1
-  if @effort < (if @column == goal { 7 } else { 3 }) { return }
+  if @effort < (if @square == goal { 7 } else { 3 }) { return }
   @effort = 0
-  if @column == goal { _ = @leaves.remove(0) } else { @column += (goal - @column).sign() }
+  if @square == goal {
+    _ = @leaves.remove(0)
+  } else {
+    @square = around(@square).min_by(next => steps_to[goal].get(next) else 999) else panic("no way")
+  }
 }
 
-test "planned tracks match tortoises that decide turn by turn" (tosses: List<(Gap, StripColumn)>) {
-  trails = strip()
-  var herd = herd_at(["A1", "K1"]), turn: Size = 1
-  var model: List<Plodder> = [0, 10].map(column => Plodder { burrow: column, column, leaves: [] })
-  for (gap, column) in tosses + List.filled(8, (12, 0)) {
-    leaf = Square { column, row: 0 }
-    is_free = not herd.is_on(leaf, turn) and not herd.has_leaf_on(leaf, turn)
-    distances = model.map(plodder => (plodder.column - column).abs())
-    chosen = if distances[0] <= distances[1] { 0 } else { 1 }
-    goal = model[chosen].leaves.first()
-    goes_first = goal is none
-      or (goal is some(first) and 2 * distances[chosen] < (first - model[chosen].column).abs())
-    if is_free { herd.lure(trails, leaf, turn) }
+fn Model.tick(edit self) {
+  for edit plodder in @plodders { plodder.tick(@steps_to) }
+}
 
-    for tick in 0..=gap {
-      if tick == 0 and is_free and not goes_first { model[chosen].leaves.push(column) }
-      for edit plodder in model { plodder.tick() }
-      if tick == 0 and is_free and goes_first {
-        model[chosen].leaves.insert(0, column)
-        model[chosen].effort = 0
-      }
+// Plays a turn on which a leaf is tossed. A tortoise turns toward it only after that turn.
+fn Model.toss_and_tick(edit self, island: Island, leaf: Square) {
+  @steps_to[leaf] = flood(island, leaf)
+  chosen = @plodders.find_min_by(plodder => @steps_to[leaf][plodder.square]) else panic("no herd")
+  square = @plodders[chosen].square
+  if @plodders[chosen].leaves.first() is some(goal)
+      and 2 * @steps_to[leaf][square] >= @steps_to[goal][square] {
+    @plodders[chosen].leaves.push(leaf)
+    @tick()
+  } else {
+    @tick()
+    @plodders[chosen].leaves.insert(0, leaf)
+    @plodders[chosen].effort = 0
+  }
+}
 
-      turn += 1
-      for index, plodder in model {
-        expect herd.tortoises[index].square_on(turn).column == plodder.column
-        expect menu_of(herd, index, turn).map(square => Int(square.column)) == plodder.leaves
-      }
+// Tosses each leaf if its square is free, and waits so many turns. Then it watches them all go
+// home.
+fn expect_as_modelled(island: Island, burrows: [Str], tosses: [(Gap, Square)]) {
+  trails = Trails(island)
+  var herd = herd_at(burrows), turn: Size = 1
+  var model = Model {
+    plodders: burrows.map(name => Plodder { burrow: at(name), square: at(name) }),
+    steps_to: Map.of(burrows, name => (at(name), flood(island, at(name)))),
+  }
+
+  turns: List<Square?> = tosses.flat_map(((gap, leaf)) => [some(leaf)] + List.filled(gap, none))
+  while turn <= turns.size
+      or model.plodders.any(
+        plodder => plodder.square != plodder.burrow or plodder.leaves.size > 0
+      ) {
+    if turn <= turns.size
+        and turns[turn - 1] is some(leaf)
+        and model.plodders.all(plodder => plodder.square != leaf and not plodder.leaves.has(leaf)) {
+      herd.lure(trails, leaf, turn)
+      model.toss_and_tick(island, leaf)
+    } else {
+      model.tick()
+    }
+
+    turn += 1
+    for index, plodder in model.plodders {
+      expect herd.tortoises[index].square_on(turn) == plodder.square
+      expect menu_of(herd, index, turn) == plodder.leaves
     }
   }
+}
+
+type Gap = Int where 0 <= it <= 12
+type StripColumn = Int where 0 <= it <= 12
+
+test "planned tracks match tortoises that decide turn by turn" (tosses: List<(Gap, StripColumn)>) {
+  expect_as_modelled(
+    Island("....1........"),
+    ["A1", "K1"],
+    (tosses + List.filled(8, (12, 0))).map(((gap, column)) => (gap, Square { column, row: 0 })),
+  )
+}
+
+test "they match on the real island, round its roads and through its gates" (
+  seed: Int,
+  gaps: [Gap; 12],
+) {
+  island = setup.home_island()
+  ground = island.squares().filter(square => island.tile(square) is :grass | :gate(_))
+  var rng = random.new(seed)
+  tosses = gaps.map(gap => (gap, ground[rng.below(ground.size)]))
+  expect_as_modelled(island, ["F4", "L6", "Q7", "G11"], tosses)
 }
