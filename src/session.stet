@@ -9,8 +9,14 @@ import ./rival
 import ./texts
 
 pub type Session { race: Race, has_quit: Bool = false }
+  // Whatever is typed is played for you, and never for the rival.
+  claim @race.you.turn == @race.rival.turn
 
-pub fn Session.new(take race: Race) -> Session { Session { race } }
+pub fn Session.new(take race: Race) -> Session {
+  require race.to_act() == :you
+
+  Session { race }
+}
 
 pub fn Session.is_over(self) -> Bool { @has_quit or @race.outcome() is not none }
 
@@ -21,9 +27,23 @@ fn view(race: Race) -> List<Text> {
   ["", "Turn {race.turn()}"] + board.show(race)
 }
 
+spec fn is_legal(race: Race, yours: Action) -> Bool {
+  match yours {
+    :move(move) => race.course(:you).after_move(race.you.position, race.you.turn, move) is not none
+    :toss(leaf) => race.allows_toss(leaf)
+  }
+}
+
 // Plays your action and the rival's answer, and returns their news.
 fn play_turn(edit race: Race, yours: Action) -> List<Text> {
+  proved require race.to_act() == :you and race.outcome() is none
+  claim succeeds == is_legal(old race, yours)
   claim if fails { identical(race, old race) }
+  claim if succeeds {
+    race.to_act() == :you
+      and race.turn() == (old race).turn() + 1
+      and race.you.leaves == (old race).you.leaves - if yours is :toss(_) { 1 } else { 0 }
+  }
 
   start = race
   race.act(yours)
@@ -37,9 +57,26 @@ fn play_turn(edit race: Race, yours: Action) -> List<Text> {
 // tosses a leaf, so that the player can think again, or if the way is barred. With no limit, it
 // stops at any delivery too.
 fn travel(edit race: Race, move: Move?, limit: Turns?) -> List<Text> {
+  proved require race.to_act() == :you and race.outcome() is none
+  claim race.to_act() == :you and race.you.leaves == (old race).you.leaves
+  claim fails == (move is some(first) and not is_legal(old race, :move(first)))
+  claim if fails { identical(race, old race) } else { race.turn() > (old race).turn() }
+  claim if limit is some(most) { race.turn() <= (old race).turn() + most }
+
   var lines = List<Text>(), played = 0
   rival_leaves = race.rival.leaves
   while played != limit and race.outcome() is none and race.rival.leaves == rival_leaves {
+    invariant race.to_act() == :you and race.you.leaves == (old race).you.leaves
+    invariant played >= 0 and race.turn() == (old race).turn() + played
+    invariant if limit is some(most) { played <= most }
+    invariant if played == 0 {
+      identical(race, old race)
+    } else if move is some(first) {
+      is_legal(old race, :move(first))
+    } else {
+      true
+    }
+
     events = play_turn(edit race, :move(move else race.route(:you)[0])) catch Obstacle(obstacle) {
       if played == 0 { fail obstacle }
       lines.push(
@@ -57,7 +94,35 @@ fn travel(edit race: Race, move: Move?, limit: Turns?) -> List<Text> {
   lines
 }
 
+// A command takes time only if it drives, waits or tosses, and the rules allow it to begin.
+spec fn is_played(race: Race, command: Command) -> Bool {
+  match command {
+    :follow_route(_) => true
+    :move(move, _) => is_legal(race, :move(move))
+    :toss(leaf) => is_legal(race, :toss(leaf))
+    :preview(_) | :preview_gates | :route | :map | :rules | :help | :quit => false
+  }
+}
+
+// One that isn't played costs nothing. One that is takes a turn, or at most as many as were asked
+// for, and only a toss takes a leaf.
+spec fn has_fair_cost(before: Race, command: Command, after: Race) -> Bool {
+  if not is_played(before, command) { return identical(after, before) }
+  turns = after.turn() - before.turn()
+  leaves = before.you.leaves - after.you.leaves
+  match command {
+    :toss(_) => turns == 1 and leaves == 1
+    :move(_, most) | :follow_route(some(most)) => 1 <= turns <= most and leaves == 0
+    else => turns >= 1 and leaves == 0
+  }
+}
+
 fn Session.obey(edit self, command: Command) -> List<Text> {
+  proved require @race.outcome() is none
+  claim has_fair_cost(old @race, command, @race)
+  claim if fails { identical(self, old self) }
+  claim @has_quit == (old @has_quit or command is :quit)
+
   match command {
     :follow_route(limit) => @report(travel(edit @race, none, limit))
     :move(move, turns) => @report(travel(edit @race, move, turns))
@@ -88,6 +153,10 @@ fn Session.report(self, take events: List<Text>) -> List<Text> { events + view(@
 
 pub fn Session.reply(edit self, line: Str) -> List<Text> {
   require not @is_over()
+  claim if commands.parse(old @race.island, line) fails _ { identical(self, old self) }
+  claim if commands.parse(old @race.island, line) returns command {
+    has_fair_cost(old @race, command, @race) and @has_quit == (command is :quit)
+  }
 
   @obey(commands.parse(@race.island, line)) catch e {
     match e {
