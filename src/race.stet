@@ -3,7 +3,7 @@ import ./driving { Course, Move, Position }
 import ./island { Island, Place, Square }
 import ./routes { Departure }
 import ./tortoises { Herd }
-import ./trails { Trails }
+import ./trails { Trails, is_open_ground }
 
 pub const leaves_each = 3
 
@@ -28,6 +28,12 @@ pub type Race {
 }
   // Neither side gets two actions in a row.
   claim @rival.turn <= @you.turn <= @rival.turn + 1
+  // Both have the same villages, in opposite orders, and never more than three leaves.
+  claim @you.stops.last() == :harbour
+    and @rival.stops == @you.stops[..@you.stops.size - 1].reversed() + [:harbour]
+  claim @you.leaves <= 3 and @rival.leaves <= 3
+  // Tortoises and leaves can go on all of this island's grass and gates, and nowhere else.
+  claim every square: Square { @trails.has(square) == is_open_ground(@island, square) }
   // No courier ever shares a square with a tortoise.
   claim every tortoise in @herd.tortoises {
     tortoise.square_on(@rival.turn) != @rival.position.square
@@ -37,6 +43,9 @@ pub type Race {
 
 // The rival visits the same villages backward, so on open roads both courses take as long.
 pub fn Race.new(take island: Island, take herd: Herd, villages: [Place]) -> Race {
+  claim result.you.leaves == 3 and result.rival.leaves == 3
+  claim result.you.position == result.rival.position and result.you.turn == result.rival.turn
+
   harbour = island.find(:place(:harbour)) else panic("the island has a harbour")
   if herd.is_on(harbour, 1) { panic("tortoises start on the grass") }
   position = Position { square: harbour, stops_made: 0 }

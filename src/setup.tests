@@ -1,3 +1,4 @@
+import ./helpers { herd_at }
 import ./island { Direction, Tile }
 
 test "each of the nine gates is on a straight road, with grass on both sides" {
@@ -16,6 +17,24 @@ test "every race starts level, and the same number gives the same race" (number:
   expect Set.of(race.you.stops).size == 4 and Set.of(race.you.stops) == Set.of(race.rival.stops)
   expect race.you.leaves == 3 and race.rival.leaves == 3
   expect race == numbered_race(number)
+}
+
+test "both courses are equally long, for every order of the villages" {
+  villages = [each(Place.all), each(Place.all), each(Place.all)]
+  if villages.has(:harbour) or Set.of(villages).size < villages_per_race { return }
+  race = Race(home_island(), herd_at(["F4"]), villages)
+  expect race.route(:you).size == race.route(:rival).size
+  expect race.route(:you).size >= 54  // race_under_way relies on this.
+}
+
+test "burrows are far from gates and each other, and a tie goes by the alphabet" (number: Int) {
+  race = numbered_race(number)
+  tortoises = race.herd.tortoises
+  expect tortoises.size == 4 and tortoises.map(tortoise => tortoise.name).is_sorted()
+  for index, tortoise in tortoises {
+    for gate in race.island.gates() { expect race.trails.steps(tortoise.burrow, gate.square) >= 3 }
+    for other in tortoises[..index] { expect race.trails.steps(tortoise.burrow, other.burrow) >= 8 }
+  }
 }
 
 test "three burrows can't crowd out the fourth" {

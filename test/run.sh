@@ -15,6 +15,12 @@ tail -n 1 idle | grep -qF 'The rival wins by'
 [ "$(grep -c "I don't know that command" junk)" = 2 ]
 tail -n 1 junk | grep -qF 'You leave the island'
 
+# Input that can't be read ends the game with 2.
+status=0
+"$PROGRAM" < . > unread 2> complaint || status=$?
+[ "$status" = 2 ]
+grep -q '^tortoises: ' complaint
+
 # The first board is printed before any input comes.
 mkfifo keys
 "$PROGRAM" < keys | {
