@@ -73,10 +73,6 @@ pub fn Island.squares(self) -> List<Square> {
 
   var squares = List<Square>()
   for row, tiles in @rows {
-    invariant every square: Square {
-      squares.has(square) or square.row >= row or @tile(square) == :sea
-    }
-
     for column in 0..tiles.size {
       invariant every square: Square {
         squares.has(square)

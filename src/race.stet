@@ -140,8 +140,9 @@ pub fn Race.itinerary(self, side: Side) -> List<Waypoint> {
   route = @route(side)
   var itinerary = List<Waypoint>(), before = courier.position
   for index, move in route {
-    invariant itinerary.map(waypoint => waypoint.move) == route[..index]
+    // The waypoints so far are those of the moves so far, and `before` is where they end.
     invariant is_followed(@course(side), @departure(side), itinerary)
+    invariant itinerary.map(waypoint => waypoint.move) == route[..index]
     invariant before == if index == 0 { courier.position } else { itinerary[index - 1].position }
     invariant routes.end_of(@course(side), @departure(side), route[..index]) == before
     invariant if index > 0 and @course(side).is_finished(before) { itinerary[index - 1].is_stop }
@@ -258,18 +259,14 @@ pub proof fn the_route_keeps_its_promise(race: Race, move: Move, side: Side) {
   if race.after(:move(move)) is some(next) and next.route(side) returns rest {
     course = race.course(side)
     start = race.departure(side)
-    prove identical(next.course(side), course)
     if side == race.to_act() {
-      route = race.route(side)
-      prove [move] + route[1..] == route
-      routes.first_move(course, start, move, next.departure(side), route[1..])
+      // What's left of the old route still finishes, so the new one is no longer.
+      routes.first_move(course, start, move, next.departure(side), race.route(side)[1..])
+
+      // This move and then the new route would have finished too, so it's no shorter.
       routes.first_move(course, start, move, next.departure(side), rest)
-      prove routes.finishes(course, start, [move] + rest)
-      prove routes.finishes(course, next.departure(side), route[1..])
-      prove rest.size == route.size - 1
     } else {
       prove next.departure(side) == start
-      prove if race.route(side) returns route { rest.size == route.size }
     }
   }
 }

@@ -60,7 +60,14 @@ fn try_exits(
   claim next.has(from) or has_no_new_exit(course, from, seen)
 
   turn = start.turn + moves.size
-  for direction in Direction.all {
+  for index, direction in Direction.all {
+    // Each exit that has been tried is seen, or else it's shut and the courier waits for it.
+    invariant every tried in Direction.all[..index] {
+      if course.exit(from, tried) is some(to) {
+        seen.has(to) or (course.herd.is_shut(to.square, now) and next.has(from))
+      }
+    }
+
     to = course.exit(from, direction) else continue
     if seen.has(to) { continue }
     if course.herd.shuts(to.square, turn) {

@@ -66,8 +66,6 @@ fn Tortoise.replan(edit self, trails: Trails, turn: Size, leaves: [Square]) {
     invariant meals.map(meal => meal.leaf) == leaves[..index]
     invariant every meal in meals { meal.starts >= turn }
     invariant is_unbroken(track) and is_at_meals(track, meals)
-    invariant track.size > turn
-      and every earlier in 0..=turn { track[earlier] == @square_on(earlier) }
 
     plod(edit track, trails, leaf)
     starts = track.size - 1
@@ -91,9 +89,7 @@ fn plod(edit track: List<Square>, trails: Trails, goal: Square) {
   var square = track[track.size - 1]
   walk = trails.walk(square, goal)
   for index, next in walk {
-    invariant track.size == (old track).size + 3 * index and track[..(old track).size] == old track
     invariant track.last() == square and square == if index == 0 { from } else { walk[index - 1] }
-    invariant if is_unbroken(old track) { is_unbroken(track) }
 
     track.grow_by(turns_per_step - 1, square)
     track.push(next)
