@@ -1,6 +1,4 @@
-import ./driving { Obstacle, Position }
-import ./helpers { at, herd_at, race_under_way }
-import ./island { Direction }
+import ./helpers { at, barred_turns, herd_at, race_under_way, read_turns }
 import ./tortoises { Herd }
 
 test "the board gives the standings, each closure and a route that waits" {
@@ -33,6 +31,14 @@ test "a gate that will shut twice has two rows" {
   expect timetable(race)[3..] == ["Shut       4-7", "Shut       17-20"]
 }
 
+test "a gate has as many rows as it needs" {
+  var race = Race(Island(".~.\n...\nH1M\n..."), herd_at(["B4"]), [:mill])
+  for leaf in ["A1", "A4", "C1", "C4", "A2"] { race.act(:toss(at(leaf))) }
+  gate = race.island.gates()[0]
+  expect timetable(race).count(row => row.starts_with("Shut")) == 4
+  expect printed_turns(timetable(race), "Shut", gate) == barred_turns(race, gate)
+}
+
 test "a tortoise's plan is told from its first leaf until it's home" {
   var race = Race(Island("H+M\n..."), Herd([Tortoise("Basil", at("A2"))]), [:mill])
   race.act(:toss(at("B2")))
@@ -50,49 +56,17 @@ test "a tortoise's plan is told from its first leaf until it's home" {
 
 // Reads the turns in one gate's column of the printed timetable, from each row with this heading.
 fn printed_turns(screen: [Text], heading: Str, gate: Gate) -> List<Int> {
-  var turns = List<Int>()
-  for line in screen {
-    cells = (line.strip_prefix("{heading} ") else continue).words().list()
-    if cells[gate.number - 1] == "-" { continue }
-    for spell in cells[gate.number - 1].split(',') {
-      ends = spell.split('-').map(end => end.to_int() else panic("not a turn"))
-      for turn in ends[0]..=ends[ends.size - 1] { turns.push(turn) }
-    }
-  }
-
-  turns
-}
-
-// Tries to drive onto the gate from the road beside it.
-fn is_barred(race: Race, gate: Gate, turn: Size) -> Bool {
-  (out, back) = if race.island.tile(Square { ..gate.square, row: gate.square.row - 1 }) is :road {
-    (Direction.north, Direction.south)
-  } else {
-    (Direction.west, Direction.east)
-  }
-
-  square = gate.square.beside(out) else panic("a gate has a road on each side")
-  _ = race.course(:you)
-      .move(Position { square, stops_made: 0 }, turn, :drive(back)) catch Obstacle(:shut_gate(_)) {
-    return true
-  }
-
-  false
+  rows = screen.filter_map(line => line.strip_prefix("{heading} "))
+  cells = rows.map(row => row.words().list()[gate.number - 1]).filter(cell => cell != "-")
+  cells.flat_map(cell => read_turns(cell, ","))
 }
 
 test "a gate refuses a courier on just the turns that are printed" (number: Int) {
   race = race_under_way(number)
   screen = show(race)
   map_text = map.draw(race).join("")
-
-  // No walk is 60 steps long, so six leaves are eaten and every tortoise is home by then.
-  horizon = race.turn() + 7 * (60 * 3 + 7)
   for gate in race.island.gates() {
-    var barred = List<Int>()
-    for turn in race.turn()..horizon {
-      if is_barred(race, gate, turn) { barred.push(turn) }
-    }
-
+    barred = barred_turns(race, gate)
     expect printed_turns(screen, "Shut", gate) == barred
     is_covered = race.herd.is_on(gate.square, race.turn())
       or Side.all.any(side => race.courier(side).position.square == gate.square)

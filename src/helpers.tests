@@ -1,5 +1,6 @@
 import random
-import ./island { Direction, Square }
+import ./driving { Obstacle, Position }
+import ./island { Direction, Gate, Square }
 import ./race { Action, Race, Side }
 import ./setup
 import ./tortoises { Herd, Tortoise }
@@ -34,4 +35,42 @@ pub fn race_under_way(number: Int) -> Race {
   }
 
   race
+}
+
+// Tries to drive onto the gate from the road beside it.
+fn is_barred(race: Race, gate: Gate, turn: Size) -> Bool {
+  (out, back) = if race.island.tile(Square { ..gate.square, row: gate.square.row - 1 }) is :road {
+    (Direction.north, Direction.south)
+  } else {
+    (Direction.west, Direction.east)
+  }
+
+  square = gate.square.beside(out) else panic("a gate has a road on each side")
+  _ = race.course(:you)
+      .move(Position { square, stops_made: 0 }, turn, :drive(back)) catch Obstacle(:shut_gate(_)) {
+    return true
+  }
+
+  false
+}
+
+// No walk is 60 steps long, so six leaves are eaten and every tortoise is home before this stops.
+pub fn barred_turns(race: Race, gate: Gate) -> List<Int> {
+  var turns = List<Int>()
+  for turn in race.turn()..race.turn() + 7 * (60 * 3 + 7) {
+    if is_barred(race, gate, turn) { turns.push(turn) }
+  }
+
+  turns
+}
+
+// Reads printed turns, such as "4-7 and 17", as 4, 5, 6, 7 and 17.
+pub fn read_turns(text: Str, separator: Str) -> List<Int> {
+  var turns = List<Int>()
+  for spell in text.split_text(separator) {
+    ends = spell.split('-').map(end => end.to_int() else panic("not a turn"))
+    for turn in ends[0]..=ends[ends.size - 1] { turns.push(turn) }
+  }
+
+  turns
 }

@@ -1,4 +1,5 @@
-import ./helpers { at }
+import random
+import ./helpers { any_leaf, at, barred_turns, herd_at, race_under_way, read_turns }
 import ./island { Island }
 import ./tortoises { Herd, Tortoise }
 
@@ -51,6 +52,40 @@ test "a gate is announced once, and says when it opens" {
   expect announced == ["Turn 13: Gate 1 clangs shut for Agatha."]
   expect of_obstacle(race, :shut_gate(at("F1")))
     == "Tortoises have right of way: gate 1 opens on turn 24."
+}
+
+test "a toss names each gate that it changes, with the turns on which it will refuse a courier" (
+  number: Int,
+) {
+  before = race_under_way(number)
+  var rng = random.new(number)
+  leaf = any_leaf(before, edit rng)
+  after = before.after(:toss(leaf)) else return
+  lines = toss_effects(before, after, leaf)
+  for gate in before.island.gates() {
+    plans = lines.filter_map(line => line.strip_prefix("  Gate {gate.number} "))
+    printed: List<List<Int>> = plans.map(plan => {
+      if plan == "stays open after all." { return [] }
+      read_turns(plan.trim_prefix("is shut on turns ").trim_suffix("."), " and ")
+    })
+
+    barred = barred_turns(after, gate)
+    expect printed == if barred == barred_turns(before, gate) { [] } else { [barred] }
+  }
+}
+
+test "a closure that's over is left out of the news" {
+  var race = Race(Island("~.~\nH1M\n~.."), herd_at(["B3"]), [:mill])
+  race.act(:toss(at("B1")))  // The gate is shut on turns 4 to 7 and 17 to 20.
+  while race.turn() < 10 { race.act(:move(:wait)) }
+  expect gate_lures(race)[1].words().list()[3] == "17-27"
+
+  var tossed = copy race
+  expect told(edit tossed, :toss(at("B2")))[2] == "  Gate 1 is shut on turns 17-27."
+
+  while race.turn() < 17 { race.act(:move(:wait)) }
+  expect of_obstacle(race, :shut_gate(at("B2")))
+    == "Tortoises have right of way: gate 1 opens on turn 21."
 }
 
 test "deliveries and the result are told" {

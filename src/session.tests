@@ -100,7 +100,9 @@ type Driver = type_directions | press_enter
 
 fn expect_stops_as_printed(take game: Session, driver: Driver) {
   screen = game.reply("map")
-  directions = game.reply("route").split_where(line => line == "The rival:")[0][1..]
+  routes = game.reply("route")
+  divider = routes.find("The rival:") else panic("both routes are given")
+  directions = routes[1..divider]
   legs = directions.map(line => read_leg(line) else panic("not a line of directions"))
   stops = game.race.you.stops[game.race.you.position.stops_made..]
   expect legs.map(leg => leg.stop) == stops.map(stop => "the {stop.title}")
@@ -108,7 +110,8 @@ fn expect_stops_as_printed(take game: Session, driver: Driver) {
 
   home = printed_arrival(screen, "You")
   rival_home = printed_arrival(screen, "Rival")
-  expect legs.last()?.turn == home
+  rival_legs = routes[divider + 1..].filter_map(read_leg)
+  expect legs.last()?.turn == home and rival_legs.last()?.turn == rival_home
 
   commands: List<Text> = match driver {
     :type_directions => legs.flat_map(leg => leg.commands)
@@ -122,12 +125,13 @@ fn expect_stops_as_printed(take game: Session, driver: Driver) {
 
   // The game ends when either courier gets home.
   expect game.is_over() and game.race.turn() == min(home, rival_home) + 1
-  for leg in legs {
-    deed = if leg.turn == home { "got home to" } else { "delivered a parcel to" }
-    expect told.has("Turn {leg.turn}: You {deed} {leg.stop}.") == (leg.turn <= rival_home)
+  for (who, side_legs, last) in [("You", legs, home), ("The rival", rival_legs, rival_home)] {
+    for leg in side_legs {
+      deed = if leg.turn == last { "got home to" } else { "delivered a parcel to" }
+      expect told.has("Turn {leg.turn}: {who} {deed} {leg.stop}.")
+        == (leg.turn <= min(home, rival_home))
+    }
   }
-
-  expect told.has("Turn {rival_home}: The rival got home to the Harbour.") == (rival_home <= home)
 }
 
 test "typing the printed directions makes each stop on the printed turn" (number: Int) {

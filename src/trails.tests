@@ -25,7 +25,7 @@ test "on the real island, every distance is one more than the nearest neighbour'
     for to in squares {
       least = neighbours.map(next => trails.steps(next, to) + 1).min()
       expect trails.steps(from, to) == if from == to { 0 } else { least }
-      expect trails.steps(from, to) < 60  // The timetable's test relies on this.
+      expect trails.steps(from, to) < 60  // barred_turns relies on this.
     }
   }
 }
