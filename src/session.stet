@@ -45,6 +45,13 @@ fn play_turn(edit race: Race, yours: Action) -> List<Text> {
       and race.you.leaves == (old race).you.leaves - if yours is :toss(_) { 1 } else { 0 }
   }
 
+  // The rival's answer is the one that it chose on seeing your action, and nothing else happens.
+  claim if succeeds {
+    (old race).after(yours) is some(seen)
+      and seen.after(rival.choose(seen)) is some(answered)
+      and identical(race, answered)
+  }
+
   start = race
   race.act(yours)
   middle = race
