@@ -26,20 +26,27 @@ Under the map is a timetable of when each of you is due at each gate. Look for a
 
 ## What's proved
 
-These hold for every call that returns.
+These hold for every call that returns. They're about the state of the race, and stop short of the text that's typed and printed.
 
-- No courier drives onto a tortoise or ever shares a square with one, and driving or waiting never changes a tortoise's plans.
-- A leaf goes to the nearest tortoise, or the first of them in a tie, and no other changes its plans. That tortoise puts the leaf first if it's less than half as far as its current one, and otherwise last. No toss changes where a tortoise is on that turn or the next.
-- The suggested route is legal under the tortoises' current plans, and no mix of driving and waiting finishes sooner. The race allows exactly the moves that the route is judged by.
-- The two sides act in turn, a toss costs one leaf and a turn standing still, and a refused action changes nothing.
-- When the rival tosses, no other square that it appraises would give it a greater lead.
+- **Crossings.** No courier drives onto a tortoise or ever shares a square with one, and driving or waiting never changes a tortoise's plans.
+- **Lettuce.** A leaf goes to the tortoise with the shortest walk to it over grass and gates, or the first of them in a tie, and no other changes its plans. That tortoise puts the leaf first if it's less than half as far as its current one, and otherwise last. It never jumps a square, and stays on each leaf for the seven turns of its meal.
+- **Tossing.** A toss is accepted exactly when the race is on, the thrower has a leaf and isn't on a shut gate, and the square is grass or a gate with no tortoise or leaf on it. It costs one leaf and a turn standing still.
+- **The forecast.** A gate's list of closures has every turn to come on which it's shut, and no other, provided that no burrow is on the gate. No toss changes which gates are shut on that turn, or where a tortoise is on that turn or the next.
+- **Routes.** The suggested route is legal under the tortoises' current plans, and no mix of driving and waiting finishes sooner. The race allows exactly the moves that the route is judged by, and a stop counts only in its order. The turn that a courier is due home, and the turn and square of each move on the way, are that route's. Taking its next move changes neither side's turn home.
+- **Equal terms.** The two sides act in turn. They start together with three leaves each, and have the same villages in opposite orders.
+- **The rival.** When it tosses, no other square that it may toss to would leave it further ahead, with both sides then taking their fastest routes. It tosses exactly when the rule in NOTES.md says, and otherwise makes the next move of its fastest route. The game plays what it chose.
+- **Typed lines.** A line that isn't understood, is refused or only asks a question leaves the race as it was. An allowed move or toss is played, for no more turns than were asked for, and only a toss costs you a leaf.
 
 ## What's only tested
 
-- Walking distances, and that tortoises really walk to their leaves, eat and go home at the stated pace. These are compared with a turn-by-turn model.
-- That the rival appraises every square, and that its appraisals are right. They're compared with races that are driven out. When it spends a leaf is a rule of thumb.
-- Where the roads lead, and that a stop counts when it's reached in order. The race and the route's proof share that code.
-- That both courses are equally long, and that every search and every race ends.
-- Reading commands, that a mistyped one costs nothing, and all that's printed: the map, the timetable, the directions and the news.
+- When a tortoise sets off, reaches each leaf and gets home, and which of equally short ways it takes. These are compared with a turn-by-turn model on the real island.
+- All that's printed. In random races that are under way, the closures in the timetable and in the news of a toss are compared with the turns on which each gate refuses a courier, and the directions are typed back in. The rest of the map and the news has only examples.
+- Which command a line is read as, and so which lines count as mistyped.
+- That a command for several turns drives the way that it was told, and stops just when it should.
+- Reading the island's chart, and deciding when the race is over and who has won. The proofs take those as given.
+- That both courses are equally long, which is tried for every order of the villages, and that burrows keep their distance from the gates and each other.
+- That every search and every race ends.
 
-The search checks as it runs that it's never asked to wait on one shut gate for another, and that the finish can be reached. Tests show that the island has no such gates, and routes between its places.
+## What's checked as it runs
+
+The program stops if the route search is asked to wait on one shut gate for another, if the finish can't be reached, or if a tortoise has no way to a leaf. Tests show that the island has no such gates, that its roads join all its places, and that its grass is all joined up.
