@@ -54,6 +54,22 @@ test "a gate is announced once, and says when it opens" {
     == "Tortoises have right of way: gate 1 opens on turn 24."
 }
 
+test "a gate that stays shut from one tortoise to the next is announced once" {
+  herd = Herd([Tortoise("Agatha", at("C5")), Tortoise("Basil", at("B5"))])
+  var race = Race(Island("~.~\n~.~\n~.~\nH1M\n~.."), herd, [:mill]), announced = List<Text>()
+  race.act(:toss(at("B1")))
+  while race.turn() < 12 { race.act(:move(:wait)) }
+
+  // Agatha has left the gate by turn 29, and Basil steps on it on turn 30, on his way home.
+  expect told(edit race, :toss(at("B4")))[2] == "  Gate 1 is shut on turns 18-32."
+  while race.turn() < 40 {
+    race.act(:move(:wait))
+    if race.to_act() is :you { announced.append(of_gates(race)) }
+  }
+
+  expect announced == ["Turn 18: Gate 1 clangs shut for Agatha."]
+}
+
 test "a toss names each gate that it changes, with the turns on which it will refuse a courier" (
   number: Int,
 ) {
