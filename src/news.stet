@@ -80,13 +80,11 @@ pub fn of_action(before: Race, action: Action, after: Race) -> List<Text> {
   ["{opening} {deed} {square_name(before.island, courier.position.square)}."]
 }
 
-// Announces each gate that a tortoise is about to step on.
+// Announces each gate that has just shut.
 pub fn of_gates(race: Race) -> List<Text> {
   now = race.turn()
   race.island.gates().filter_map(gate => {
-    if race.herd.is_on(gate.square, now) { return none }
-    tortoise =
-      try race.herd.tortoises.first_where(walker => walker.square_on(now + 1) == gate.square)
+    tortoise = try race.herd.shuts_for(gate.square, now)
     "Turn {now}: Gate {gate.number} clangs shut for {tortoise.name}."
   })
 }

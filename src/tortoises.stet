@@ -200,6 +200,15 @@ pub fn Herd.shuts(self, gate: Square, turn: Size) -> Bool {
   @is_on(gate, turn) or @is_on(gate, turn + 1)
 }
 
+// Returns the tortoise that a gate shuts for on this turn, if the gate was open on the one before.
+pub fn Herd.shuts_for(self, gate: Square, turn: Size) -> read Tortoise? {
+  claim (result is not none) == (@is_shut(gate, turn) and not @is_shut(gate, turn - 1))
+  claim if result is some(tortoise) { tortoise.is_on(gate, turn + 1) }
+
+  if @is_on(gate, turn) { return none }
+  @tortoises.first_where(tortoise => tortoise.square_on(turn + 1) == gate)
+}
+
 pub data Closure { first: Size, last: Size }
 
 spec fn is_listed(closures: [Closure], turn: Int) -> Bool {
