@@ -205,7 +205,7 @@ pub fn Herd.shuts_for(self, gate: Square, turn: Size) -> read Tortoise? {
   claim (result is not none) == (@is_shut(gate, turn) and not @is_shut(gate, turn - 1))
   claim if result is some(tortoise) { tortoise.is_on(gate, turn + 1) }
 
-  if @is_on(gate, turn) { return none }
+  if @is_on(gate, turn - 1) or @is_on(gate, turn) { return none }
   @tortoises.first_where(tortoise => tortoise.square_on(turn + 1) == gate)
 }
 
