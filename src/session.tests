@@ -40,6 +40,17 @@ test "a shut gate stops you, and the suggested route waits for it" {
   expect game.race.you.position.square == at("F1")
 }
 
+test "the news ends with the race, though a gate is about to shut" {
+  var game = small_game()
+  _ = game.reply("go 11")
+  expect game.reply("toss 1").has("  Gate 1 is shut on turns 15-25.")
+  expect game.reply("go") == [
+    "Turn 14: The rival got home to the Harbour.",
+    "",
+    "The rival wins by 1 turn. The tortoises had a lovely day.",
+  ]
+}
+
 test "mistakes, refusals and questions cost nothing" {
   var game = small_game()
   line = each(
