@@ -1,5 +1,5 @@
 import random
-import ./helpers { any_leaf, at, follow_route, herd_at, race_under_way }
+import ./helpers { any_leaf, at, barred_turns, follow_route, herd_at, race_under_way }
 import ./island { Island }
 import ./setup
 
@@ -156,6 +156,26 @@ test "pressing Enter makes each stop on the printed turn" (number: Int) {
 test "the printed turns hold when the suggestion changes to an equally fast route" {
   // In each of these, it turns back after a few squares to wait at another gate.
   expect_stops_as_printed(settled_game(each(349, 472)), :press_enter)
+}
+
+// Reads the turn from a line of news, such as "Turn 7: You delivered a parcel to the Mill."
+fn read_date(line: Str) -> Int? {
+  (turn, some(_)) = (try line.strip_prefix("Turn ")).cut(':') else return none
+  turn.to_int()
+}
+
+test "all news is of turns that are played, and tells of each gate as it shuts" (number: Int) {
+  var game = settled_game(number), told = List<Text>()
+  start = game.race
+  while not game.is_over() { told.append(game.reply("go")) }
+
+  last_turn = min(start.arrival(:you), start.arrival(:rival))
+  for turn in told.filter_map(read_date) { expect start.turn() <= turn <= last_turn }
+  for gate in start.island.gates() {
+    barred = barred_turns(start, gate)
+    expect told.filter(line => line.contains("Gate {gate.number} clangs")).filter_map(read_date)
+      == barred.filter(turn => start.turn() < turn <= last_turn and not barred.has(turn - 1))
+  }
 }
 
 type Count = Int where 1 <= it <= 9
