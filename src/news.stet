@@ -80,8 +80,9 @@ pub fn of_action(before: Race, action: Action, after: Race) -> List<Text> {
   ["{opening} {deed} {square_name(before.island, courier.position.square)}."]
 }
 
-// Announces each gate that has just shut.
+// Announces each gate that has just shut, unless the race is over and this turn won't be played.
 pub fn of_gates(race: Race) -> List<Text> {
+  if race.outcome() is not none { return [] }
   now = race.turn()
   race.island.gates().filter_map(gate => {
     tortoise = try race.herd.shuts_for(gate.square, now)
