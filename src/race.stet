@@ -213,6 +213,15 @@ pub fn Race.act(edit self, action: Action) {
     @herd == old @herd and @courier(actor).leaves == before.leaves
   }
 
+  // A courier makes a stop by driving to the next place on its own list, and in no other way.
+  claim if succeeds {
+    end = @courier(actor).position
+    is_delivery = action is :move(:drive(_))
+      and @island.tile(end.square) is :place(place)
+      and before.stops.get(before.position.stops_made) == place
+    end.stops_made == before.position.stops_made + if is_delivery { 1 } else { 0 }
+  }
+
   // A toss is played exactly when it's allowed, and costs a leaf and a turn standing still.
   claim if action is :toss(leaf) { succeeds == (old self).allows_toss(leaf) }
   claim if succeeds and action is :toss(_) {
