@@ -34,6 +34,13 @@ spec fn is_legal(race: Race, yours: Action) -> Bool {
   }
 }
 
+// You act, the rival does what it chose on seeing that, and nothing else happens.
+spec fn is_one_turn(before: Race, yours: Action, after: Race) -> Bool {
+  before.after(yours) is some(seen)
+    and seen.after(rival.choose(seen)) is some(answered)
+    and identical(after, answered)
+}
+
 // Plays your action and the rival's answer, and returns their news.
 fn play_turn(edit race: Race, yours: Action) -> List<Text> {
   proved require race.to_act() == :you and race.outcome() is none
@@ -45,12 +52,7 @@ fn play_turn(edit race: Race, yours: Action) -> List<Text> {
       and race.you.leaves == (old race).you.leaves - if yours is :toss(_) { 1 } else { 0 }
   }
 
-  // The rival's answer is the one that it chose on seeing your action, and nothing else happens.
-  claim if succeeds {
-    (old race).after(yours) is some(seen)
-      and seen.after(rival.choose(seen)) is some(answered)
-      and identical(race, answered)
-  }
+  claim if succeeds { is_one_turn(old race, yours, race) }
 
   start = race
   race.act(yours)
@@ -69,6 +71,9 @@ fn travel(edit race: Race, move: Move?, limit: Turns?) -> List<Text> {
   claim fails == (move is some(first) and not is_legal(old race, :move(first)))
   claim if fails { identical(race, old race) } else { race.turn() > (old race).turn() }
   claim if limit is some(most) { race.turn() <= (old race).turn() + most }
+  claim if succeeds and limit == 1 {
+    is_one_turn(old race, :move(move else (old race).route(:you)[0]), race)
+  }
 
   var lines = List<Text>(), played = 0
   rival_leaves = race.rival.leaves
@@ -85,6 +90,11 @@ fn travel(edit race: Race, move: Move?, limit: Turns?) -> List<Text> {
       is_legal(old race, :move(first))
     } else {
       true
+    }
+
+    // The first turn plays that move, or else the route's first.
+    invariant if played == 1 {
+      is_one_turn(old race, :move(move else (old race).route(:you)[0]), race)
     }
 
     events = play_turn(edit race, :move(move else race.route(:you)[0])) catch Obstacle(obstacle) {
@@ -127,9 +137,21 @@ spec fn has_fair_cost(before: Race, command: Command, after: Race) -> Bool {
   }
 }
 
+// A command for a single turn plays the very action that it names.
+spec fn is_as_told(before: Race, command: Command, after: Race) -> Bool {
+  if not is_played(before, command) { return true }
+  match command {
+    :toss(leaf) => is_one_turn(before, :toss(leaf), after)
+    :move(move, 1) => is_one_turn(before, :move(move), after)
+    :follow_route(some(1)) => is_one_turn(before, :move(before.route(:you)[0]), after)
+    else => true
+  }
+}
+
 fn Session.obey(edit self, command: Command) -> List<Text> {
   proved require @race.outcome() is none
   claim has_fair_cost(old @race, command, @race)
+  claim is_as_told(old @race, command, @race)
   claim if fails { identical(self, old self) }
   claim @has_quit == (old @has_quit or command is :quit)
 
@@ -165,7 +187,9 @@ pub fn Session.reply(edit self, line: Str) -> List<Text> {
   require not @is_over()
   claim if commands.parse(old @race.island, line) fails _ { identical(self, old self) }
   claim if commands.parse(old @race.island, line) returns command {
-    has_fair_cost(old @race, command, @race) and @has_quit == (command is :quit)
+    has_fair_cost(old @race, command, @race)
+      and is_as_told(old @race, command, @race)
+      and @has_quit == (command is :quit)
   }
 
   @obey(commands.parse(@race.island, line)) catch e {
