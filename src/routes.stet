@@ -72,9 +72,12 @@ fn try_exits(
     if seen.has(to) { continue }
     if course.herd.shuts(to.square, turn) {
       if course.herd.shuts(from.square, turn) { panic("no two gates are side by side") }
+
+      // This square is open, so the moves can still be driven with a wait at their end.
       proof one_more_move(course, start, moves, :wait, from)
       next[from] = moves + [:wait]
     } else {
+      // The exit is open, so one more move ends there.
       proof one_more_move(course, start, moves, :drive(direction), from)
       seen.add(to)
       next[to] = moves + [:drive(direction)]

@@ -78,9 +78,11 @@ fn travel(edit race: Race, move: Move?, limit: Turns?) -> List<Text> {
   var lines = List<Text>(), played = 0
   rival_leaves = race.rival.leaves
   while played != limit and race.outcome() is none and race.rival.leaves == rival_leaves {
-    // Only whole turns are played, none of them a toss, and no more than were asked for.
+    // Only whole turns are played, and none of them is a toss.
     invariant race.to_act() == :you and race.you.leaves == (old race).you.leaves
     invariant played >= 0 and race.turn() == (old race).turn() + played
+
+    // No more are played than were asked for.
     invariant if limit is some(most) { played <= most }
 
     // Nothing changes unless the first move is allowed.
