@@ -14,7 +14,7 @@ It reads and prints whole lines, and needs a terminal that shows UTF-8.
 
 | Type | To |
 |-|-|
-| Enter, `go 5`, `go` | follow the suggested route for one turn, for five, or until there's news |
+| Enter, `go 5`, `go` | follow the suggested route for one turn, for five, or until someone delivers or tosses |
 | `n`, `e 4`, `s`, `w`, `wait 3` | steer for yourself |
 | `toss 3`, `toss F7` | toss a leaf to gate 3, or to the grass at F7 |
 | `try 3`, `try F7`, `try` | see what that toss, or a toss to each gate, would do |
@@ -31,16 +31,16 @@ These hold for every call that returns. They're about the state of the race, and
 - **Crossings.** No courier drives onto a tortoise or ever shares a square with one, and driving or waiting never changes a tortoise's plans.
 - **Lettuce.** A leaf goes to the tortoise with the shortest walk to it over grass and gates, or the first of them in a tie, and no other changes its plans. That tortoise puts the leaf first if it's less than half as far as its current one, and otherwise last. It never jumps a square, and stays on each leaf for the seven turns of its meal.
 - **Tossing.** A toss is accepted exactly when the race is on, the thrower has a leaf and isn't on a shut gate, and the square is grass or a gate with no tortoise or leaf on it. It costs one leaf and a turn standing still.
-- **The forecast.** A gate's list of closures has every turn to come on which it's shut, and no other, provided that no burrow is on the gate. No toss changes which gates are shut on that turn, or where a tortoise is on that turn or the next.
-- **Routes.** The suggested route is legal under the tortoises' current plans, and no mix of driving and waiting finishes sooner. The race allows exactly the moves that the route is judged by, and a stop counts only in its order. The turn that a courier is due home, and the turn and square of each move on the way, are that route's. Taking its next move changes neither side's turn home.
+- **The forecast.** A gate's list of closures has every turn to come on which it's shut, and no other, provided that no burrow is on the gate. A gate counts as newly shut just when it was open on the turn before. No toss changes which gates are shut on that turn, or where a tortoise is on that turn or the next.
+- **Routes.** The suggested route is legal under the tortoises' current plans, and no mix of driving and waiting finishes sooner. The race allows exactly the moves that the route is judged by, and a stop counts only when it's next on that courier's own list. The turn that a courier is due home, and the turn and square of each move on the way, are that route's. Taking its next move changes neither side's turn home.
 - **Equal terms.** The two sides act in turn. They start together with three leaves each, and have the same villages in opposite orders.
 - **The rival.** When it tosses, no other square that it may toss to would leave it further ahead, with both sides then taking their fastest routes. It tosses exactly when the rule in NOTES.md says, and otherwise makes the next move of its fastest route. The game plays what it chose.
-- **Typed lines.** A line that isn't understood, is refused or only asks a question leaves the race as it was. An allowed move or toss is played, for no more turns than were asked for, and only a toss costs you a leaf.
+- **Typed lines.** A line that isn't understood, is refused or only asks a question leaves the race as it was. An allowed move or toss is played, for no more turns than were asked for, and only a toss costs you a leaf. A command for one turn plays the very move or toss that it names, and Enter plays the route's next move.
 
 ## What's only tested
 
-- When a tortoise sets off, reaches each leaf and gets home, and which of equally short ways it takes. These are compared with a turn-by-turn model on the real island.
-- All that's printed. In random races that are under way, the closures in the timetable and in the news of a toss are compared with the turns on which each gate refuses a courier, and the directions are typed back in. The rest of the map and the news has only examples.
+- When a tortoise sets off, reaches each leaf and gets home, that it keeps to the grass and gates, and which of equally short ways it takes. These are compared with a turn-by-turn model on the real island.
+- All that's printed. In random races that are under way, the closures in the timetable, in the news of a toss and in the gates' announcements are compared with the turns on which each gate refuses a courier, and the directions are typed back in. The rest of the map and the news has only examples.
 - Which command a line is read as, and so which lines count as mistyped.
 - That a command for several turns drives the way that it was told, and stops just when it should.
 - Reading the island's chart, and deciding when the race is over and who has won. The proofs take those as given.
