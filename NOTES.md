@@ -1,13 +1,7 @@
 # Notes
 
 ## Open questions
-SPEC.md is a short brief, so these were decided here. The owner may want them otherwise.
-
-- **What is "the lure that costs you most"?** A lure can catch its own author, so cost is counted in the race: the turns that you lose, less the turns that the rival loses, including the one spent on the toss. So about 1 toss in 20 isn't the one that would delay you most, and some only clear the rival's own way, which can even get you home sooner. Of equal leaves it takes the first in reading order, and not the one that delays you more. The alternative is to count your delay alone, or to break ties by it.
-- **Should a route stay the same until the next toss?** Of equally fast routes, the one suggested can change as a courier drives, and the gates that it's due at change with it. The turn of each stop doesn't. In race 328, pressing Enter drives north on turn 13 and straight back south on turn 14. The alternative is to keep the route until someone tosses or strays from it.
-- **How long in coming is a closure?** Only burrows keep their distance from the gates. A tortoise that's already beside one can shut it 3 turns after a toss, as in README.md's race. The alternative is a least notice for every closure.
-- **What if the nearest tortoise is busy?** The leaf is still its own, and it eats it after the others. That can be after the race has ended. It's diverted only by a leaf that's less than half as far as the one it's walking to.
-- **What if a tortoise reaches a crossing that a courier is on?** It can't happen. A gate shuts one turn before the tortoise steps on, and nobody may enter or stay at a shut gate.
+None.
 
 ## Rules that must always hold
 1. No courier enters a crossing while a tortoise is on it, and no tortoise ever has to stop for a courier.
@@ -16,18 +10,31 @@ SPEC.md is a short brief, so these were decided here. The owner may want them ot
 4. Gates shut just when the forecast says. Only a new leaf changes the forecast, and never for the turn in hand.
 5. The rival plays by my rules: one action a turn, the same few leaves, and a course just as long.
 6. When the rival tosses a leaf, no other square would have put it further ahead of me.
-7. A mistyped or refused command costs me neither a turn nor a leaf.
+7. Asking, mistyping or being refused changes neither the race nor what `undo` takes back.
+8. A sequel is exactly what happens if I make that toss. No allowed toss has a better one than the hint's first, and if it lists none, none betters my standing.
+9. Going back restores the race exactly as it was on that turn, leaves and tortoises too, and the same moves then get the same answers.
 
 ## Other rules that a player would notice
 The game's own `rules` command gives the pace of a tortoise and how it picks its way.
 
 - Stops count only in order, so driving through a later village delivers nothing.
 - A leaf can be tossed any distance, but not to a square that has a tortoise or a leaf on it.
+- A busy tortoise keeps a leaf that it's nearest to, and eats it after the others, which can be after the race has ended. It's diverted only by a leaf that's less than half as far as the one it's walking to.
 - A tortoise eats only its own leaves, and walks through other tortoises. Of two on one square, the map shows the later in the alphabet.
 - A tortoise that's on its way home has no leaf to hold it, so any new leaf of its own turns it round.
 - A tortoise that turns to a new leaf starts its step again.
+- A gate shuts one turn before a tortoise steps on, and nobody may enter or stay at a shut gate, so a tortoise never finds a courier there.
+- A closure has no least notice. A tortoise that's already beside a gate can shut it 3 turns after a toss.
 - A gate is announced once for each unbroken closure, however many tortoises cause it, and not after the finish.
 - Burrows are at least 3 steps from any gate and 8 from each other.
+- Of equally fast routes, the one suggested can change as a courier drives, and the gates that it's due at change with it. The turn of each stop doesn't.
+- What a lure costs you is the rival's net lead: the turns that you lose, less those that it loses, including the one spent on the toss. So a toss may only clear its own way, or even get you home sooner. Of equal leaves it takes the first in reading order.
 - The rival tosses when that gains it 5 turns or more. If it isn't ahead, and you're due home at most 20 turns after this one, any gain will do. It plays for the margin, so it may toss when it's one square from home.
 - A command for several turns stops early if the rival tosses a leaf or the way is barred. The turns already played stand. `go` with no count also stops when either courier delivers, but not when a gate is announced.
+- Your standing is the rival's turn home less yours. A toss's sequel is what the rival would really do on that turn, and your standing afterwards. `try` with an allowed target ends with it, and plain `try` gives none.
+- `hint` answers within five seconds. For each tortoise it lists the best allowed toss that it would take, if the sequel betters your present standing, and the lines come best first. Best means the best standing, then your earliest turn home, then the top row, then the leftmost column.
+- `hint` advises its first toss if that gains you 5 turns or more. If you aren't ahead, and the rival is due home at most 20 turns after this one, any gain will do. Otherwise it advises following the route.
+- `undo` takes back all of the last command that played any turns. `back 12` needs a turn that has been played in the race as it now stands, so not the turn in hand. Both print the board with no news, and what they take back can't be redone.
+- After `back` to the middle of a command, `undo` returns to where that command began. After `back` to a command's first turn, nothing is left of it, so `undo` takes back the one before.
+- The result doesn't end the program. After it, `undo`, `back`, `quit`, `help` and `rules` work, and going back reopens the race. Other commands, even `map` and `route`, get "The race is over.", and mistyped lines get their usual message.
 - Quitting, or the end of input, ends the game with exit code 0 and saves nothing. A bad option or unreadable input exits with 2.
