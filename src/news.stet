@@ -1,5 +1,6 @@
 // Says what an action did, what a toss would do, or why an action was refused.
 import ./board { square_name }
+import ./coach { Sequel }
 import ./driving { Obstacle }
 import ./island { Square }
 import ./race { Action, Race, Refusal, Side }
@@ -45,6 +46,20 @@ pub fn toss_effects(before: Race, after: Race, leaf: Square) -> List<Text> {
     "  You get home: {shift(before, after, :you)}. The rival: {shift(before, after, :rival)}."
   )
   lines
+}
+
+fn of_standing(standing: Int) -> Text {
+  if standing == 0 { return "level" }
+  "{standing.abs().with_noun("turn", "turns")} {if standing > 0 { "ahead" } else { "behind" }}"
+}
+
+pub fn of_sequel(race: Race, sequel: Sequel) -> Text {
+  deed: Text = match sequel.answer {
+    :toss(leaf) => "tosses to {square_name(race.island, leaf)}"
+    :move(_) => "doesn't toss"
+  }
+
+  "the rival {deed}, and you're {of_standing(sequel.standing)}."
 }
 
 // Compares a leaf on each gate, for the side that's to act.

@@ -84,3 +84,12 @@ pub fn choose(race: Race) -> Action {
 
   :move(race.route(:rival).first() else panic("the race ends when the rival finishes"))
 }
+
+// Plays the rival's action, and returns it. Both the game and its previews come through here.
+pub fn play(edit race: Race) -> Action {
+  require race.to_act() == :rival
+
+  answer = choose(race)
+  race.act(answer) catch _ { panic("the rival chooses only what's allowed") }
+  answer
+}

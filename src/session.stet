@@ -1,5 +1,6 @@
 // A game as a conversation: each line from the player gets some lines in reply.
 import ./board
+import ./coach
 import ./commands { Command, Mistake, Turns }
 import ./driving { Move, Obstacle }
 import ./map
@@ -57,8 +58,7 @@ fn play_turn(edit race: Race, yours: Action) -> List<Text> {
   start = race
   race.act(yours)
   middle = race
-  answer = rival.choose(race)
-  race.act(answer) catch _ { panic("the rival chooses only what's allowed") }
+  answer = rival.play(edit race)
   news.of_action(start, yours, middle) + news.of_action(middle, answer, race)
 }
 
@@ -169,6 +169,7 @@ fn Session.obey(edit self, command: Command) -> List<Text> {
       after.act(:toss(leaf))
       ["If you toss a leaf to {board.square_name(@race.island, leaf)} now:"]
         + news.toss_effects(@race, after, leaf)
+        + ["  Then {news.of_sequel(@race, coach.sequel_of(@race, leaf))}"]
     }
     :preview_gates => news.gate_lures(@race)
     :route =>

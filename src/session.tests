@@ -78,7 +78,67 @@ test "a preview says just what the toss then does" {
   var game = Session(setup.numbered_race(3))
   target = each("1", "5", "9", "k6")
   preview = game.reply("try {target}")
-  expect game.reply("toss {target}")[1..preview.size] == preview[1..]
+  tossed = game.reply("toss {target}")
+  expect tossed[1..preview.size - 1] == preview[1..preview.size - 1]
+  expect preview.last() == "  Then {printed_sequel(tossed)}"
+}
+
+// Words the sequel of a toss from what the game printed when it was really made.
+fn printed_sequel(screen: [Text]) -> Text {
+  tosses = screen.filter_map(line => line.cut_text(": The rival tossed a leaf to ").1)
+  deed: Text = if tosses is [target] {
+    "tosses to {target.trim_suffix(".")}"
+  } else {
+    "doesn't toss"
+  }
+
+  standing: Text = match printed_arrival(screen, "Rival") - printed_arrival(screen, "You") {
+    0 => "level"
+    1 => "1 turn ahead"
+    -1 => "1 turn behind"
+    turns if turns > 0 => "{turns} turns ahead"
+    turns => "{-turns} turns behind"
+  }
+
+  "the rival {deed}, and you're {standing}."
+}
+
+test "a preview's sequel is what then happens, in a race that's under way" (number: Int) {
+  var game = Session(race_under_way(number)), rng = random.new(number)
+  leaf = any_leaf(game.race, edit rng)
+  is_allowed = game.race.after(:toss(leaf)) is not none
+  preview = game.reply("try {leaf}")
+  tossed = game.reply("toss {leaf}")
+  if is_allowed {
+    expect preview.last() == "  Then {printed_sequel(tossed)}"
+  } else {
+    expect preview == tossed
+  }
+}
+
+test "a preview warns when the rival would spoil the lure" {
+  var game = Session(setup.numbered_race(27))
+  expect game.reply("try 1") == [
+    "If you toss a leaf to gate 1 now:",
+    "  Basil sets off for it, and reaches it on turn 47.",
+    "  Gate 1 is shut on turns 46-56.",
+    "  Gate 7 is shut on turns 19-22 and 80-83.",
+    "  You get home: 1 turn later. The rival: 6 turns later.",
+    "  Then the rival tosses to E8, and you're level.",
+  ]
+  expect game.reply("try C6").last() == "  Then the rival doesn't toss, and you're 1 turn ahead."
+  expect game.reply("try J5") == ["A leaf has to land on the grass or on a gate."]
+
+  _ = game.reply("toss 1")
+  expect game.reply("try 5").last()
+    == "  Then the rival tosses to gate 4, and you're 11 turns behind."
+}
+
+test "a sequel in which the rival gets home has the result's margin" {
+  var game = small_game()
+  _ = game.reply("go 13")
+  expect game.reply("try a2").last() == "  Then the rival doesn't toss, and you're 1 turn behind."
+  expect game.reply("toss a2").last() == "The rival wins by 1 turn. The tortoises had a lovely day."
 }
 
 // The rival has spent its leaves, so the tortoises' plans will hold for the rest of the game.

@@ -16,7 +16,7 @@ pub const help = """
   n, e, s, w       drive north, east, south or west. e 4 drives east 4 times
   wait, wait 3     stay where you are
   toss 3, toss F7  toss a leaf to gate 3, or to the grass at F7
-  try 3, try F7    see what that toss would do, for free
+  try 3, try F7    see what that toss would do and the rival's answer, for free
   try              compare a leaf on each of the gates, for free
   route            give directions to the finish, for you and the rival
   map              show the island again, with its key
