@@ -10,6 +10,7 @@ pub type Command =
   | toss(Square)
   | preview(Square)
   | preview_gates
+  | hint
   | route
   | map
   | rules
@@ -58,6 +59,7 @@ pub fn parse(island: Island, line: Str) -> Command {
     ["toss", ..] => :toss(read_target(island, words[1..]))
     ["try"] => :preview_gates
     ["try", ..] => :preview(read_target(island, words[1..]))
+    ["hint"] => :hint
     ["route"] => :route
     ["map"] => :map
     ["rules"] => :rules

@@ -12,10 +12,11 @@ test "commands are read in any case, with any spacing" {
   expect typed(each("toss 3", "toss gate 3", "toss b1")) == :toss(at("B1"))
   expect typed("try C2") == :preview(at("C2"))
   expect typed("try") == :preview_gates
+  expect typed(each("hint", "HINT")) == :hint
 }
 
 test "a mistake is named" {
-  expect typed(each("fly", "fly 2", "we", "e 1 2", "quit now", "é")) fails :unknown
+  expect typed(each("fly", "fly 2", "we", "e 1 2", "quit now", "hint 2", "é")) fails :unknown
   expect typed(each("go 0", "e -1", "wait x", "go 99999999999999999999")) fails :bad_count
   expect typed(each("toss", "toss 4", "try a0", "toss a1 b1", "toss gate")) fails :bad_target
 }

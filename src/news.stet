@@ -15,14 +15,10 @@ fn shut_turns(race: Race, gate: Square, now: Size) -> Text {
   race.herd.closures(gate, now).map(board.turns).join(" and ")
 }
 
-fn taker(before: Race, leaf: Square) -> Size {
-  before.herd.nearest(before.trails, leaf, before.turn())
-}
-
 // Tells which tortoise takes the leaf, which gates that changes, and what it costs each courier.
 pub fn toss_effects(before: Race, after: Race, leaf: Square) -> List<Text> {
   now = before.turn()
-  index = taker(before, leaf)
+  index = before.taker(leaf)
   tortoise = before.herd.tortoises[index]
   meal = after.herd.tortoises[index].menu(now).first_where(planned => planned.leaf == leaf)
     else panic("the nearest tortoise takes the leaf")
@@ -62,6 +58,30 @@ pub fn of_sequel(race: Race, sequel: Sequel) -> Text {
   "the rival {deed}, and you're {of_standing(sequel.standing)}."
 }
 
+// Names a toss as it's typed.
+fn toss_command(race: Race, leaf: Square) -> Text {
+  if race.island.tile(leaf) is :gate(number) { "toss {number}" } else { "toss {leaf}" }
+}
+
+pub fn hint(race: Race) -> List<Text> {
+  proved require race.to_act() == :you
+
+  tosses = coach.best_tosses(race)
+  var lines: List<Text> = ["You're {of_standing(coach.standing(race))}."]
+  for sequel in tosses {
+    tortoise = race.herd.tortoises[race.taker(sequel.leaf)]
+    lines.push("{toss_command(race, sequel.leaf)} ({tortoise.name}): {of_sequel(race, sequel)}")
+  }
+
+  advice: Text = if tosses.first() is some(best) and coach.is_advised(race, best) {
+    toss_command(race, best.leaf)
+  } else {
+    "follow the route"
+  }
+
+  lines + ["Advice: {advice}."]
+}
+
 // Compares a leaf on each gate, for the side that's to act.
 pub fn gate_lures(race: Race) -> List<Text> {
   var rows: List<List<Text>> = [["Leaf on", "Tortoise", "Shut on turns", "You", "Rival"]]
@@ -70,7 +90,7 @@ pub fn gate_lures(race: Race) -> List<Text> {
     after.act(:toss(gate.square)) catch Refusal(:tortoise_there | :leaf_there) { continue }
     rows.push([
       "gate {gate.number}",
-      race.herd.tortoises[taker(race, gate.square)].name,
+      race.herd.tortoises[race.taker(gate.square)].name,
       shut_turns(after, gate.square, race.turn()),
       shift(race, after, :you),
       shift(race, after, :rival),

@@ -182,6 +182,9 @@ pub spec fn Race.allows_toss(self, leaf: Square) -> Bool {
     }
 }
 
+// Returns the index of the tortoise that would take a leaf that's tossed now.
+pub fn Race.taker(self, leaf: Square) -> Size { @herd.nearest(@trails, leaf, @turn()) }
+
 fn Race.toss_refusal(self, leaf: Square) -> Refusal? {
   if @courier(@to_act()).leaves == 0 { return :no_leaves }
   if not @trails.has(leaf) { return :out_of_reach }
@@ -249,7 +252,7 @@ pub fn Race.act(edit self, action: Action) {
   if action is :toss(_) { courier.leaves -= 1 }
 }
 
-// Returns the race after an action, or none if it's refused. This is for claims, which can't call
+// Returns the race after an action, or none if it's refused. Claims use this, since they can't call
 // `act` themselves.
 pub fn Race.after(self, action: Action) -> Race? {
   var race = copy self

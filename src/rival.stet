@@ -44,7 +44,7 @@ fn best_lure(race: Race) -> Lure? {
 }
 
 // Leaves are few, so it holds out for a large gain until the race is nearly over.
-fn is_worth_a_leaf(lead_now: Int, lead_after: Int, turns_left: Int) -> Bool {
+pub fn is_worth_a_leaf(lead_now: Int, lead_after: Int, turns_left: Int) -> Bool {
   gain = lead_after - lead_now
   gain >= worthwhile_gain or (gain > 0 and lead_now <= 0 and turns_left <= home_stretch)
 }

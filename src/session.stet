@@ -122,7 +122,7 @@ spec fn is_played(race: Race, command: Command) -> Bool {
     :follow_route(_) => true
     :move(move, _) => is_legal(race, :move(move))
     :toss(leaf) => is_legal(race, :toss(leaf))
-    :preview(_) | :preview_gates | :route | :map | :rules | :help | :quit => false
+    :preview(_) | :preview_gates | :hint | :route | :map | :rules | :help | :quit => false
   }
 }
 
@@ -172,6 +172,7 @@ fn Session.obey(edit self, command: Command) -> List<Text> {
         + ["  Then {news.of_sequel(@race, coach.sequel_of(@race, leaf))}"]
     }
     :preview_gates => news.gate_lures(@race)
+    :hint => news.hint(@race)
     :route =>
       ["You:"] + board.full_route(@race, :you) + ["The rival:"] + board.full_route(@race, :rival)
     :map => [map.legend] + view(@race)

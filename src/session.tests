@@ -65,6 +65,7 @@ test "mistakes, refusals and questions cost nothing" {
     "try",
     "try 1",
     "try z9",
+    "hint",
     "route",
     "map",
     "rules",

@@ -8,7 +8,7 @@ pub const welcome = """
   each have a few lettuce leaves. Type rules to see how tortoises choose them.
   """
 
-pub const prompt = "Your move: Enter, go, n, e, s, w, wait, toss, try or help."
+pub const prompt = "Your move: Enter, go, n, e, s, w, wait, toss, try, hint or help."
 
 pub const help = """
   Enter            drive one turn along the suggested route
@@ -18,6 +18,7 @@ pub const help = """
   toss 3, toss F7  toss a leaf to gate 3, or to the grass at F7
   try 3, try F7    see what that toss would do and the rival's answer, for free
   try              compare a leaf on each of the gates, for free
+  hint             see each tortoise's best toss and get advice, for free
   route            give directions to the finish, for you and the rival
   map              show the island again, with its key
   rules            explain tortoises, gates and the rival

@@ -1,0 +1,57 @@
+import ./helpers { at, herd_at }
+import ./island { Island }
+import ./session { Session }
+import ./setup
+
+fn hint_after(number: Int, lines: [Str]) -> List<Text> {
+  var game = Session(setup.numbered_race(number))
+  for line in lines { _ = game.reply(line) }
+  game.reply("hint")
+}
+
+test "a toss that gains 5 turns is advised" {
+  expect hint_after(6, []) == [
+    "You're level.",
+    "toss 1 (Clover): the rival doesn't toss, and you're 5 turns ahead.",
+    "toss N12 (Agatha): the rival doesn't toss, and you're 2 turns ahead.",
+    "Advice: toss 1.",
+  ]
+}
+
+test "a smaller gain is listed, but isn't advised" {
+  expect hint_after(7, []) == [
+    "You're level.",
+    "toss G3 (Darwin): the rival doesn't toss, and you're 3 turns ahead.",
+    "toss N5 (Basil): the rival doesn't toss, and you're 1 turn ahead.",
+    "Advice: follow the route.",
+  ]
+}
+
+test "a gain is counted from your present standing, and after the rival's answer" {
+  expect hint_after(10, ["go 9", "go 8"]) == [
+    "You're 10 turns behind.",
+    "toss P3 (Basil): the rival doesn't toss, and you're level.",
+    "toss 2 (Agatha): the rival tosses to R1, and you're 9 turns behind.",
+    "Advice: toss P3.",
+  ]
+}
+
+test "any gain is advised when you're behind near the end" {
+  expect hint_after(8, ["go 99", "go 99", "go 15"]) == [
+    "You're 14 turns behind.",
+    "toss M5 (Basil): the rival tosses to gate 8, and you're 13 turns behind.",
+    "Advice: toss M5.",
+  ]
+}
+
+test "with no leaves, no toss is listed" {
+  expect hint_after(7, ["toss G3", "toss N5", "toss 9"])
+    == ["You're 1 turn ahead.", "Advice: follow the route."]
+}
+
+test "nor is one on a gate that has shut" {
+  var race = Race(Island("H+1+M\n....."), herd_at(["C2"]), [:mill])
+  east: Action = :move(:drive(:east))
+  for action in [:move(:wait), :toss(at("C1")), east, east, east, :move(:wait)] { race.act(action) }
+  expect race.herd.shuts(race.you.position.square, race.turn()) and best_tosses(race).is_empty()
+}
