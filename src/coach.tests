@@ -1,4 +1,7 @@
-import ./helpers { at, herd_at }
+import ./helpers {
+  at, herd_at, in_words, played_at_random, printed_arrival, printed_sequel, printed_standing,
+  race_under_way,
+}
 import ./island { Island }
 import ./session { Session }
 import ./setup
@@ -54,4 +57,66 @@ test "nor is one on a gate that has shut" {
   east: Action = :move(:drive(:east))
   for action in [:move(:wait), :toss(at("C1")), east, east, east, :move(:wait)] { race.act(action) }
   expect race.herd.shuts(race.you.position.square, race.turn()) and best_tosses(race).is_empty()
+}
+
+data Trial { standing: Int, home: Int, command: Text, tortoise: Text, sequel: Text }
+
+// Really makes every toss, in reading order, and reads what the game prints.
+fn trials(race: Race) -> List<Trial> {
+  race.island.squares().filter_map(square => {
+    var game = Session(race)
+    screen = game.reply("toss {square}")
+    (_, some(target)) = screen[0].cut_text(": You tossed a leaf to ") else return none
+    Trial {
+      standing: printed_standing(screen),
+      home: printed_arrival(screen, "You"),
+      command: "toss {target.trim_prefix("gate ").trim_suffix(".")}",
+      tortoise: screen[1].words().list()[0],
+      sequel: printed_sequel(screen),
+    }
+  })
+}
+
+// A slow model of the hint, which takes no short cuts and shares nothing with the coach.
+fn plain_hint(race: Race) -> List<Text> {
+  now = race.arrival(:rival) - race.arrival(:you)
+  best_first = trials(race).sorted_by(trial => trial.home).sorted_by(trial => -trial.standing)
+  var lines: List<Text> = ["You're {in_words(now)}."], listed = Set<Text>()
+  for trial in best_first {
+    if trial.standing <= now or listed.has(trial.tortoise) { continue }
+    listed.add(trial.tortoise)
+    lines.push("{trial.command} ({trial.tortoise}): {trial.sequel}")
+  }
+
+  enough = if now <= 0 and race.arrival(:rival) <= race.turn() + 20 { 1 } else { 5 }
+  if best_first.first() is some(best) and best.standing >= now + enough {
+    lines + ["Advice: {best.command}."]
+  } else {
+    lines + ["Advice: follow the route."]
+  }
+}
+
+fn expect_plain_hint(race: Race) {
+  var game = Session(race)
+  expect game.reply("hint") == plain_hint(race)
+}
+
+// The shortest course here takes 18 turns.
+const ring = """
+  .........
+  .M+1+2+F.
+  .+.....+.
+  .3.....4.
+  .++5H+++.
+  """
+
+test "the hint agrees with making every toss, on a small island" (seed: Int) {
+  set_time_limit(120s)
+  race = Race(Island(ring), herd_at(["E1", "C3", "G4"]), [:mill, :fort])
+  expect_plain_hint(played_at_random(race, 16, seed))
+}
+
+test "it does so on the real island too" {
+  set_time_limit(120s)
+  expect_plain_hint(race_under_way(each(76, 102)))
 }

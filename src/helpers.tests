@@ -19,11 +19,16 @@ pub fn any_leaf(race: Race, edit rng: random.Rng) -> Square {
   rng.choice(squares) else panic("the island has gates")
 }
 
-// Returns a numbered race after up to 35 turns in which both sides toss and stray at random. It's
-// your turn, and no course is short enough to have been finished.
+// Returns a numbered race after up to 35 turns. It's your turn, and no course is short enough to
+// have been finished.
 pub fn race_under_way(number: Int) -> Race {
-  var race = setup.numbered_race(number), rng = random.new(number)
-  for _ in 0..2 * rng.between(0, 35) {
+  played_at_random(setup.numbered_race(number), 35, number)
+}
+
+// Both sides toss and stray at random.
+pub fn played_at_random(take race: Race, most_turns: Int, seed: Int) -> Race {
+  var rng = random.new(seed)
+  for _ in 0..2 * rng.between(0, most_turns) {
     planned = follow_route(race, race.to_act())
     action: Action = match rng.below(8) {
       0 => :toss(any_leaf(race, edit rng))
@@ -73,4 +78,34 @@ pub fn read_turns(text: Str, separator: Str) -> List<Int> {
   }
 
   turns
+}
+
+pub fn printed_arrival(screen: [Text], title: Str) -> Int {
+  line = screen.first_where(line => line.starts_with(title) and line.contains("home on turn"))
+  line?.words().last()?.to_int() else panic("the standings are printed")
+}
+
+pub fn printed_standing(screen: [Text]) -> Int {
+  printed_arrival(screen, "Rival") - printed_arrival(screen, "You")
+}
+
+pub fn in_words(standing: Int) -> Text {
+  match standing {
+    0 => "level"
+    1 => "1 turn ahead"
+    -1 => "1 turn behind"
+    else => if standing > 0 { "{standing} turns ahead" } else { "{-standing} turns behind" }
+  }
+}
+
+// Words the sequel of a toss from what the game printed when it was really made.
+pub fn printed_sequel(screen: [Text]) -> Text {
+  tosses = screen.filter_map(line => line.cut_text(": The rival tossed a leaf to ").1)
+  deed: Text = if tosses is [target] {
+    "tosses to {target.trim_suffix(".")}"
+  } else {
+    "doesn't toss"
+  }
+
+  "the rival {deed}, and you're {in_words(printed_standing(screen))}."
 }

@@ -1,5 +1,8 @@
 import random
-import ./helpers { any_leaf, at, barred_turns, follow_route, herd_at, race_under_way }
+import ./helpers {
+  any_leaf, at, barred_turns, follow_route, herd_at, printed_arrival, printed_sequel,
+  race_under_way,
+}
 import ./island { Island }
 import ./setup
 
@@ -84,26 +87,6 @@ test "a preview says just what the toss then does" {
   expect preview.last() == "  Then {printed_sequel(tossed)}"
 }
 
-// Words the sequel of a toss from what the game printed when it was really made.
-fn printed_sequel(screen: [Text]) -> Text {
-  tosses = screen.filter_map(line => line.cut_text(": The rival tossed a leaf to ").1)
-  deed: Text = if tosses is [target] {
-    "tosses to {target.trim_suffix(".")}"
-  } else {
-    "doesn't toss"
-  }
-
-  standing: Text = match printed_arrival(screen, "Rival") - printed_arrival(screen, "You") {
-    0 => "level"
-    1 => "1 turn ahead"
-    -1 => "1 turn behind"
-    turns if turns > 0 => "{turns} turns ahead"
-    turns => "{-turns} turns behind"
-  }
-
-  "the rival {deed}, and you're {standing}."
-}
-
 test "a preview's sequel is what then happens, in a race that's under way" (number: Int) {
   var game = Session(race_under_way(number)), rng = random.new(number)
   leaf = any_leaf(game.race, edit rng)
@@ -161,11 +144,6 @@ fn read_leg(line: Str) -> Leg? {
   (turn, runs) = (try rest).cut_text(": ")
   commands = (try (try runs).strip_suffix(".")).split_text(", ").map(run => Text(run))
   Leg { stop, turn: try turn.to_int(), commands }
-}
-
-fn printed_arrival(screen: [Text], title: Str) -> Int {
-  line = screen.first_where(line => line.starts_with(title) and line.contains("home on turn"))
-  line?.words().last()?.to_int() else panic("the standings are printed")
 }
 
 type Driver = type_directions | press_enter
