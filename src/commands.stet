@@ -8,6 +8,8 @@ pub type Command =
   | follow_route(Turns?)  // With no count, it goes on until there's news.
   | move(Move, Turns)
   | toss(Square)
+  | undo
+  | back(Int)
   | preview(Square)
   | preview_gates
   | hint
@@ -21,6 +23,8 @@ pub table Mistake | message: Str {
   unknown         | "I don't know that command. Type help for the list."
   bad_count       | "Give a number of turns, as in go 3, e 2 or wait 4."
   bad_target      | "Name a gate or a square, as in toss 3 or try F7."
+  bad_turn        | "Give a turn that has been played, as in back 12."
+  nothing_to_undo | "There's nothing to undo."
 }
 
 fn read_turns(word: Str) -> Turns {
@@ -57,6 +61,9 @@ pub fn parse(island: Island, line: Str) -> Command {
     ["go"] => :follow_route(none)
     ["go", count] => :follow_route(read_turns(count))
     ["toss", ..] => :toss(read_target(island, words[1..]))
+    ["undo"] => :undo
+    ["back", turn] => :back(turn.to_int() else fail Mistake.bad_turn)
+    ["back", ..] => fail Mistake.bad_turn
     ["try"] => :preview_gates
     ["try", ..] => :preview(read_target(island, words[1..]))
     ["hint"] => :hint

@@ -13,10 +13,15 @@ test "commands are read in any case, with any spacing" {
   expect typed("try C2") == :preview(at("C2"))
   expect typed("try") == :preview_gates
   expect typed(each("hint", "HINT")) == :hint
+  expect typed("Undo") == :undo
+  expect typed("BACK 12") == :back(12)
 }
 
 test "a mistake is named" {
-  expect typed(each("fly", "fly 2", "we", "e 1 2", "quit now", "hint 2", "é")) fails :unknown
+  expect typed(
+    each("fly", "fly 2", "we", "e 1 2", "quit now", "hint 2", "undo 2", "é")
+  ) fails :unknown
   expect typed(each("go 0", "e -1", "wait x", "go 99999999999999999999")) fails :bad_count
   expect typed(each("toss", "toss 4", "try a0", "toss a1 b1", "toss gate")) fails :bad_target
+  expect typed(each("back", "back x", "back 1 2", "back 99999999999999999999")) fails :bad_turn
 }

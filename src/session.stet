@@ -9,7 +9,11 @@ import ./race { Action, Race, Refusal }
 import ./rival
 import ./texts
 
-pub type Session { race: Race, has_quit: Bool = false }
+// The race as it stood at the start of a turn that has since been played.
+data Checkpoint { race: Race, starts_command: Bool }
+
+// `past` has a checkpoint for each turn that has been played and not taken back, in order.
+pub type Session { race: Race, past: List<Checkpoint> = [], has_quit: Bool = false }
   // Whatever is typed is played for you, and never for the rival.
   claim @race.you.turn == @race.rival.turn
 
@@ -43,77 +47,89 @@ spec fn is_one_turn(before: Race, yours: Action, after: Race) -> Bool {
 }
 
 // Plays your action and the rival's answer, and returns their news.
-fn play_turn(edit race: Race, yours: Action) -> List<Text> {
-  proved require race.to_act() == :you and race.outcome() is none
-  claim succeeds == is_legal(old race, yours)
-  claim if fails { identical(race, old race) }
+fn Session.play_turn(edit self, yours: Action, starts_command: Bool) -> List<Text> {
+  proved require @race.outcome() is none
+  claim succeeds == is_legal(old @race, yours)
+  claim if fails { identical(self, old self) }
   claim if succeeds {
-    race.to_act() == :you
-      and race.turn() == (old race).turn() + 1
-      and race.you.leaves == (old race).you.leaves - if yours is :toss(_) { 1 } else { 0 }
+    @race.turn() == (old @race).turn() + 1
+      and @race.you.leaves == (old @race).you.leaves - if yours is :toss(_) { 1 } else { 0 }
   }
 
-  claim if succeeds { is_one_turn(old race, yours, race) }
+  claim if succeeds { is_one_turn(old @race, yours, @race) }
 
-  start = race
-  race.act(yours)
-  middle = race
-  answer = rival.play(edit race)
-  news.of_action(start, yours, middle) + news.of_action(middle, answer, race)
+  start = @race
+  @race.act(yours)
+  middle = @race
+  answer = rival.play(edit @race)
+  @past.push(Checkpoint { race: start, starts_command })
+  news.of_action(start, yours, middle) + news.of_action(middle, answer, @race)
 }
 
 // Repeats a move, or follows the suggested route if there's none. It stops early if the rival
 // tosses a leaf, so that the player can think again, or if the way is barred. With no limit, it
 // stops at any delivery too.
-fn travel(edit race: Race, move: Move?, limit: Turns?) -> List<Text> {
-  proved require race.to_act() == :you and race.outcome() is none
-  claim race.to_act() == :you and race.you.leaves == (old race).you.leaves
-  claim fails == (move is some(first) and not is_legal(old race, :move(first)))
-  claim if fails { identical(race, old race) } else { race.turn() > (old race).turn() }
-  claim if limit is some(most) { race.turn() <= (old race).turn() + most }
+fn Session.travel(edit self, move: Move?, limit: Turns?) -> List<Text> {
+  proved require @race.outcome() is none
+  claim @race.you.leaves == (old @race).you.leaves
+  claim fails == (move is some(first) and not is_legal(old @race, :move(first)))
+  claim if fails { identical(self, old self) } else { @race.turn() > (old @race).turn() }
+  claim if limit is some(most) { @race.turn() <= (old @race).turn() + most }
   claim if succeeds and limit == 1 {
-    is_one_turn(old race, :move(move else (old race).route(:you)[0]), race)
+    is_one_turn(old @race, :move(move else (old @race).route(:you)[0]), @race)
   }
 
   var lines = List<Text>(), played = 0
-  rival_leaves = race.rival.leaves
-  while played != limit and race.outcome() is none and race.rival.leaves == rival_leaves {
-    // Only whole turns are played, and none of them is a toss.
-    invariant race.to_act() == :you and race.you.leaves == (old race).you.leaves
-    invariant played >= 0 and race.turn() == (old race).turn() + played
+  rival_leaves = @race.rival.leaves
+  while played != limit and @race.outcome() is none and @race.rival.leaves == rival_leaves {
+    // None of the turns is a toss.
+    invariant @race.you.leaves == (old @race).you.leaves
+    invariant played >= 0 and @race.turn() == (old @race).turn() + played
 
     // No more are played than were asked for.
     invariant if limit is some(most) { played <= most }
 
     // Nothing changes unless the first move is allowed.
     invariant if played == 0 {
-      identical(race, old race)
+      identical(self, old self)
     } else if move is some(first) {
-      is_legal(old race, :move(first))
+      is_legal(old @race, :move(first))
     } else {
       true
     }
 
     // The first turn plays that move, or else the route's first.
     invariant if played == 1 {
-      is_one_turn(old race, :move(move else (old race).route(:you)[0]), race)
+      is_one_turn(old @race, :move(move else (old @race).route(:you)[0]), @race)
     }
 
-    events = play_turn(edit race, :move(move else race.route(:you)[0])) catch Obstacle(obstacle) {
+    events = @play_turn(
+      :move(move else @race.route(:you)[0]),
+      starts_command: played == 0,
+    ) catch Obstacle(obstacle) {
       if played == 0 { fail obstacle }
       lines.push(
-        "You stop after {played.with_noun("turn", "turns")}. {news.of_obstacle(race, obstacle)}"
+        "You stop after {played.with_noun("turn", "turns")}. {news.of_obstacle(@race, obstacle)}"
       )
       break
     }
 
     played += 1
     lines.extend(events)
-    lines.append(news.of_gates(race))
+    lines.append(news.of_gates(@race))
     if limit is none and not events.is_empty() { break }
   }
 
   lines
+}
+
+// Returns to a checkpoint, and forgets it and all that came after.
+fn Session.rewind(edit self, index: Size) -> List<Text> {
+  proved require index < @past.size
+
+  @race = @past[index].race
+  @past.truncate(index)
+  @report(["Back to turn {@race.turn()}."])
 }
 
 // A command takes time only if it drives, waits or tosses, and the rules allow it to begin.
@@ -122,6 +138,7 @@ spec fn is_played(race: Race, command: Command) -> Bool {
     :follow_route(_) => true
     :move(move, _) => is_legal(race, :move(move))
     :toss(leaf) => is_legal(race, :toss(leaf))
+    :undo | :back(_) => false
     :preview(_) | :preview_gates | :hint | :route | :map | :rules | :help | :quit => false
   }
 }
@@ -129,6 +146,7 @@ spec fn is_played(race: Race, command: Command) -> Bool {
 // One that isn't played costs nothing. One that is takes a turn, or at most as many as were asked
 // for, and only a toss takes a leaf.
 spec fn has_fair_cost(before: Race, command: Command, after: Race) -> Bool {
+  if command is :undo | :back(_) and after.turn() < before.turn() { return true }
   if not is_played(before, command) { return identical(after, before) }
   turns = after.turn() - before.turn()
   leaves = before.you.leaves - after.you.leaves
@@ -158,11 +176,19 @@ fn Session.obey(edit self, command: Command) -> List<Text> {
   claim @has_quit == (old @has_quit or command is :quit)
 
   match command {
-    :follow_route(limit) => @report(travel(edit @race, none, limit))
-    :move(move, turns) => @report(travel(edit @race, move, turns))
+    :follow_route(limit) => @report(@travel(none, limit))
+    :move(move, turns) => @report(@travel(move, turns))
     :toss(leaf) => {
-      events = play_turn(edit @race, :toss(leaf))
+      events = @play_turn(:toss(leaf), starts_command: true)
       @report(events + news.of_gates(@race))
+    }
+    :undo => {
+      start = @past.find_last_where(checkpoint => checkpoint.starts_command)
+      @rewind(start else fail Mistake.nothing_to_undo)
+    }
+    :back(turn) => {
+      start = @past.find_where(checkpoint => checkpoint.race.turn() == turn)
+      @rewind(start else fail Mistake.bad_turn)
     }
     :preview(leaf) => {
       var after = copy @race

@@ -69,6 +69,8 @@ test "mistakes, refusals and questions cost nothing" {
     "try 1",
     "try z9",
     "hint",
+    "undo",
+    "back 1",
     "route",
     "map",
     "rules",
@@ -123,6 +125,49 @@ test "a sequel in which the rival gets home has the result's margin" {
   _ = game.reply("go 13")
   expect game.reply("try a2").last() == "  Then the rival doesn't toss, and you're 1 turn behind."
   expect game.reply("toss a2").last() == "The rival wins by 1 turn. The tortoises had a lovely day."
+}
+
+// What's printed on going back to the turn that this game is at.
+fn back_to(game: Session) -> List<Text> {
+  ["Back to turn {game.race.turn()}.", "", "Turn {game.race.turn()}"] + board.show(game.race)
+}
+
+test "undo takes back a toss and the rival's answer, whatever was asked or refused since" {
+  start = Session(setup.numbered_race(27))
+  var game = copy start
+  tossed = game.reply("toss 1")
+  for line in ["try 5", "route", "hint", "n", "back 2"] { _ = game.reply(line) }
+  expect game.reply("undo") == back_to(start) and game == start
+  expect game.reply("undo") == ["There's nothing to undo."]
+  expect game.reply("toss 1") == tossed
+}
+
+test "back goes into the middle of a command, and undo then goes to where that began" {
+  start = Session(setup.numbered_race(5))
+  var game = copy start, fourth = copy start
+  _ = fourth.reply("go 3")
+  for line in ["go 6", "wait 3"] { _ = game.reply(line) }
+  for line in ["back 10", "back 0", "back -1", "back"] {
+    expect game.reply(line) == ["Give a turn that has been played, as in back 12."]
+  }
+
+  expect game.reply("back 4") == back_to(fourth) and game == fourth
+  expect game.reply("back 5") == ["Give a turn that has been played, as in back 12."]
+  expect game.reply("undo") == back_to(start) and game == start
+  expect game.reply("undo") == ["There's nothing to undo."]
+}
+
+test "after going back to a command's first turn, undo takes back the command before" {
+  var game = small_game()
+  for line in ["go 2", "wait 3", "e 20"] { _ = game.reply(line) }
+  expect game.reply("back 6")[0] == "Back to turn 6."
+  expect game.reply("undo")[0] == "Back to turn 3."
+}
+
+test "a command that's cut short by the road is taken back whole, and so is each Enter" {
+  var game = small_game()
+  for line in ["", "", "e 20"] { _ = game.reply(line) }
+  for turn in [3, 2, 1] { expect game.reply("undo")[0] == "Back to turn {turn}." }
 }
 
 // The rival has spent its leaves, so the tortoises' plans will hold for the rest of the game.

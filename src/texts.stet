@@ -8,7 +8,7 @@ pub const welcome = """
   each have a few lettuce leaves. Type rules to see how tortoises choose them.
   """
 
-pub const prompt = "Your move: Enter, go, n, e, s, w, wait, toss, try, hint or help."
+pub const prompt = "Your move: Enter, go, n, e, s, w, wait, toss, try, hint, undo or help."
 
 pub const help = """
   Enter            drive one turn along the suggested route
@@ -19,6 +19,8 @@ pub const help = """
   try 3, try F7    see what that toss would do and the rival's answer, for free
   try              compare a leaf on each of the gates, for free
   hint             see each tortoise's best toss and get advice, for free
+  undo             take back the last command that played any turns
+  back 12          return to the start of turn 12
   route            give directions to the finish, for you and the rival
   map              show the island again, with its key
   rules            explain tortoises, gates and the rival
