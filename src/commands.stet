@@ -19,6 +19,10 @@ pub type Command =
   | help
   | quit
 
+pub fn Command.works_after_finish(self) -> Bool {
+  self is :undo | :back(_) | :rules | :help | :quit
+}
+
 pub table Mistake | message: Str {
   unknown         | "I don't know that command. Type help for the list."
   bad_count       | "Give a number of turns, as in go 3, e 2 or wait 4."

@@ -2,7 +2,6 @@ import cli
 import io
 import ./session { Session }
 import ./setup
-import ./texts
 
 // Tortoises Have Right of Way: a delivery race against the computer.
 data Options {
@@ -19,8 +18,8 @@ fn play(number: Int) {
   var game = Session(setup.numbered_race(number)), input = io.stdin()
   print_lines(["TORTOISES HAVE RIGHT OF WAY, race {number}", ""])
   print_lines(game.opening())
-  while not game.is_over() {
-    Console.print(texts.prompt)
+  while not game.has_quit {
+    Console.print(game.prompt())
     line = input.read_line() else return
     print_lines(game.reply(line.utf8_lossy()))
   }

@@ -1,13 +1,40 @@
 // These tests run the real main on a simulated machine.
 import server/scenarios { CommandResult, run_command }
+import ./texts
 
 fn with_game(scene: fn()) { scenarios.run(main, autostart: false, scene) }
 
-test "a race is played to its end, and what follows isn't read" with scenarios {
+test "a race is played to its end, and the prompt follows the result" with scenarios {
   with_game(() => {
     run = run_command("--race 1", input: "go\n".repeat(20))
     expect run.exit_code == 0 and run.stdout.starts_with("TORTOISES HAVE RIGHT OF WAY, race 1\n")
-    expect run.stdout.ends_with("The rival wins by 5 turns. The tortoises had a lovely day.\n")
+    (_, rest) = run.stdout.cut_text("The rival wins by 5 turns. The tortoises had a lovely day.\n")
+    prompt = "Your move: undo, back or quit.\n"
+    refused = run.stdout.count("The race is over.")
+    expect refused > 0 and rest == prompt + "The race is over.\n{prompt}".repeat(refused)
+  })
+}
+
+test "going back reopens a race that's over" with scenarios {
+  with_game(() => {
+    (_, some(board)) = run_command("--race 5").stdout.cut_text("\nTurn 1\n") else panic("no board")
+    expect board.ends_with(
+      "\nYour move: Enter, go, n, e, s, w, wait, toss, try, hint, undo or help.\n"
+    )
+    run = run_command("--race 5", input: "go 99\nhint\n\nundo\nquit\n")
+    ending = """
+      A dead heat! The tortoises are declared the winners.
+      Your move: undo, back or quit.
+      The race is over.
+      Your move: undo, back or quit.
+      The race is over.
+      Your move: undo, back or quit.
+      Back to turn 1.
+
+      Turn 1
+      {board}You leave the island to the tortoises.
+      """
+    expect run.exit_code == 0 and run.stdout.ends_with("{ending}\n")
   })
 }
 
@@ -15,6 +42,8 @@ test "quitting, or the end of input, ends the game" with scenarios {
   with_game(() => {
     quit = run_command("", input: "quit\ngo\n")
     expect quit.exit_code == 0 and quit.stdout.ends_with("You leave the island to the tortoises.\n")
+    late = run_command("--race 5", input: "go 99\nquit\nundo\n")
+    expect late.exit_code == 0 and late.stdout.ends_with("You leave the island to the tortoises.\n")
     silent = run_command("")
     expect silent.exit_code == 0 and silent.stdout.ends_with("{texts.prompt}\n")
   })

@@ -13,7 +13,7 @@ import ./texts
 data Checkpoint { race: Race, starts_command: Bool }
 
 // `past` has a checkpoint for each turn that has been played and not taken back, in order.
-pub type Session { race: Race, past: List<Checkpoint> = [], has_quit: Bool = false }
+pub type Session { race: Race, past: List<Checkpoint> = [], pub readonly has_quit: Bool = false }
   // Whatever is typed is played for you, and never for the rival.
   claim @race.you.turn == @race.rival.turn
 
@@ -23,7 +23,9 @@ pub fn Session.new(take race: Race) -> Session {
   Session { race }
 }
 
-pub fn Session.is_over(self) -> Bool { @has_quit or @race.outcome() is not none }
+pub fn Session.prompt(self) -> Str {
+  if @race.outcome() is none { texts.prompt } else { texts.prompt_after_finish }
+}
 
 pub fn Session.opening(self) -> List<Text> { [texts.welcome, "", map.legend] + view(@race) }
 
@@ -134,6 +136,7 @@ fn Session.rewind(edit self, index: Size) -> List<Text> {
 
 // A command takes time only if it drives, waits or tosses, and the rules allow it to begin.
 spec fn is_played(race: Race, command: Command) -> Bool {
+  if race.outcome() is not none { return false }
   match command {
     :follow_route(_) => true
     :move(move, _) => is_legal(race, :move(move))
@@ -169,12 +172,12 @@ spec fn is_as_told(before: Race, command: Command, after: Race) -> Bool {
 }
 
 fn Session.obey(edit self, command: Command) -> List<Text> {
-  proved require @race.outcome() is none
   claim has_fair_cost(old @race, command, @race)
   claim is_as_told(old @race, command, @race)
   claim if fails { identical(self, old self) }
   claim @has_quit == (old @has_quit or command is :quit)
 
+  if @race.outcome() is not none and not command.works_after_finish() { fail Refusal.race_is_over }
   match command {
     :follow_route(limit) => @report(@travel(none, limit))
     :move(move, turns) => @report(@travel(move, turns))
@@ -214,7 +217,7 @@ fn Session.obey(edit self, command: Command) -> List<Text> {
 fn Session.report(self, take events: List<Text>) -> List<Text> { events + view(@race) }
 
 pub fn Session.reply(edit self, line: Str) -> List<Text> {
-  require not @is_over()
+  require not @has_quit
   claim if commands.parse(old @race.island, line) fails _ { identical(self, old self) }
   claim if commands.parse(old @race.island, line) returns command {
     has_fair_cost(old @race, command, @race)

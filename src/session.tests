@@ -6,6 +6,8 @@ import ./helpers {
 import ./island { Island }
 import ./setup
 
+fn Session.is_over(self) -> Bool { @has_quit or @race.outcome() is not none }
+
 // The rival can gain nothing here by a toss, as long as both couriers keep together.
 fn small_game() -> Session {
   Session(Race(Island("H++++1+M\n........"), herd_at(["F2"]), [:mill]))
@@ -168,6 +170,45 @@ test "a command that's cut short by the road is taken back whole, and so is each
   var game = small_game()
   for line in ["", "", "e 20"] { _ = game.reply(line) }
   for turn in [3, 2, 1] { expect game.reply("undo")[0] == "Back to turn {turn}." }
+}
+
+fn finished_game() -> Session {
+  var game = small_game()
+  _ = game.reply("go 99")
+  game
+}
+
+test "after the finish, the race's own commands are refused" {
+  var game = finished_game()
+  line = each(
+    "",
+    "go",
+    "go 2",
+    "e",
+    "wait 2",
+    "toss 1",
+    "toss a1",
+    "try",
+    "try 1",
+    "hint",
+    "route",
+    "map",
+  )
+  expect game.reply(line) == ["The race is over."] and game == finished_game()
+}
+
+test "after the finish, help, rules and mistyped lines get their usual answers" {
+  var game = finished_game(), racing = small_game()
+  line = each("help", "?", "rules", "fly", "go 0", "toss", "try 9", "back", "back 15")
+  expect game.reply(line) == racing.reply(line) and game == finished_game()
+}
+
+test "the last turn of a race can be played again" {
+  var game = finished_game()
+  expect game.reply("back 14")[..3] == ["Back to turn 14.", "", "Turn 14"]
+  expect game.prompt() == texts.prompt
+  expect game.reply("wait").last() == "The rival wins by 1 turn. The tortoises had a lovely day."
+  expect game.prompt() == texts.prompt_after_finish
 }
 
 // The rival has spent its leaves, so the tortoises' plans will hold for the rest of the game.

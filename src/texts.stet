@@ -9,6 +9,7 @@ pub const welcome = """
   """
 
 pub const prompt = "Your move: Enter, go, n, e, s, w, wait, toss, try, hint, undo or help."
+pub const prompt_after_finish = "Your move: undo, back or quit."
 
 pub const help = """
   Enter            drive one turn along the suggested route
@@ -24,7 +25,7 @@ pub const help = """
   route            give directions to the finish, for you and the rival
   map              show the island again, with its key
   rules            explain tortoises, gates and the rival
-  quit             give up the race
+  quit             leave the game
   """
 
 pub fn rules() -> Text {

@@ -4,11 +4,12 @@ set -e
 
 # Three well-timed leaves beat the rival.
 printf '%s\n' 'toss 1' '' 'go 28' 'toss 5' 'go 13' 'toss 5' 'go 99' | "$PROGRAM" --race 27 > won
-tail -n 1 won | grep -qF 'You win by 10 turns!'
+tail -n 2 won | head -n 1 | grep -qF 'You win by 10 turns!'
+[ "$(tail -n 1 won)" = 'Your move: undo, back or quit.' ]
 
 # A courier who never moves loses, however long the wait that's asked for.
 yes 'wait 9223372036854775807' | head -n 9 | "$PROGRAM" --race -9223372036854775808 > idle
-tail -n 1 idle | grep -qF 'The rival wins by'
+grep -vxF -e 'The race is over.' -e 'Your move: undo, back or quit.' idle | tail -n 1 | grep -qF 'The rival wins by'
 
 # Bytes that aren't text, and a line of 10 MB, are only mistakes.
 { printf '\377\033[2J\n'; head -c 10000000 /dev/zero | tr '\0' x; printf '\r\nquit\r\n'; } | "$PROGRAM" > junk
