@@ -5,7 +5,7 @@ import ./island { Direction, Island, Square }
 pub type Turns = Int where it >= 1
 
 pub type Command =
-  | follow_route(Turns?)  // With no count, it goes on until there's news.
+  | follow_route(Turns?)  // With no count, it goes on until a delivery or a toss.
   | move(Move, Turns)
   | toss(Square)
   | undo

@@ -22,6 +22,28 @@ test "Enter plays one turn, a count plays that many, and go plays until a delive
   expect game.is_over()
 }
 
+test "go stops just when help says" {
+  var game = Session(setup.numbered_race(8))
+  help = game.reply("help")[0].words().list().join(" ")
+  expect help.contains("until either courier delivers a parcel or gets home, or the rival tosses.")
+  expect game.reply("go")[0] == "Turn 4: The rival tossed a leaf to gate 2."
+    and game.race.turn() == 5
+  expect game.reply("go")[..3]
+    == ["Turn 11: The rival delivered a parcel to the Fort.", "", "Turn 12"]
+  expect game.reply("go")[..4] == [
+    "Turn 13: Gate 4 clangs shut for Basil.",
+    "Turn 14: You delivered a parcel to the Orchard.",
+    "",
+    "Turn 15",
+  ]
+}
+
+test "help lists the commands for coaching and going back" {
+  var game = small_game()
+  name = each("hint", "undo", "back 12")
+  expect game.reply("help")[0].lines().any(line => line.starts_with("{name} "))
+}
+
 test "a long drive stops where the road does" {
   var game = small_game()
   expect game.reply("e 20").has("You stop after 7 turns. There's no road that way.")

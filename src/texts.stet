@@ -13,7 +13,9 @@ pub const prompt_after_finish = "Your move: undo, back or quit."
 
 pub const help = """
   Enter            drive one turn along the suggested route
-  go, go 5         follow that route until there's news, or for at most 5 turns
+  go               follow that route until either courier delivers a parcel or
+                   gets home, or the rival tosses. A gate's news doesn't stop it
+  go 5             go on for 5 turns, or until the rival tosses or the race ends
   n, e, s, w       drive north, east, south or west. e 4 drives east 4 times
   wait, wait 3     stay where you are
   toss 3, toss F7  toss a leaf to gate 3, or to the grass at F7
