@@ -1,6 +1,6 @@
 import ./helpers {
   at, herd_at, in_words, played_at_random, printed_arrival, printed_sequel, printed_standing,
-  race_under_way,
+  race_under_way, ring_race,
 }
 import ./island { Island }
 import ./session { Session }
@@ -101,19 +101,9 @@ fn expect_plain_hint(race: Race) {
   expect game.reply("hint") == plain_hint(race)
 }
 
-// The shortest course here takes 18 turns.
-const ring = """
-  .........
-  .M+1+2+F.
-  .+.....+.
-  .3.....4.
-  .++5H+++.
-  """
-
 test "the hint agrees with making every toss, on a small island" (seed: Int) {
   set_time_limit(120s)
-  race = Race(Island(ring), herd_at(["E1", "C3", "G4"]), [:mill, :fort])
-  expect_plain_hint(played_at_random(race, 16, seed))
+  expect_plain_hint(played_at_random(ring_race(), 16, seed))
 }
 
 test "it does so on the real island too" {

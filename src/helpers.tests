@@ -1,6 +1,6 @@
 import random
 import ./driving { Obstacle, Position }
-import ./island { Direction, Gate, Square }
+import ./island { Direction, Gate, Island, Square }
 import ./race { Action, Race, Side }
 import ./setup
 import ./tortoises { Herd, Tortoise }
@@ -9,6 +9,18 @@ pub fn at(name: Str) -> Square { Square.from_name(name) else panic("not a square
 
 // Each tortoise is named after its burrow.
 pub fn herd_at(burrows: [Str]) -> Herd { Herd(burrows.map(name => Tortoise(name, at(name)))) }
+
+// A small race in which lures still matter. It takes at least 18 turns.
+pub fn ring_race() -> Race {
+  chart = """
+    .........
+    .M+1+2+F.
+    .+.....+.
+    .3.....4.
+    .++5H+++.
+    """
+  Race(Island(chart), herd_at(["E1", "C3", "G4"]), [:mill, :fort])
+}
 
 pub fn follow_route(race: Race, side: Side) -> Action { :move(race.route(side).first() else :wait) }
 

@@ -1,7 +1,7 @@
 import random
 import ./helpers {
   any_leaf, at, barred_turns, follow_route, herd_at, printed_arrival, printed_sequel,
-  race_under_way,
+  race_under_way, ring_race,
 }
 import ./island { Island }
 import ./setup
@@ -366,4 +366,59 @@ test "whatever is typed, the race ends, and the forecast holds until the next to
   }
 
   expect game.is_over()
+}
+
+type Step = play(Input) | hint | undo | back(Count)
+
+// The model keeps just the commands that stand, each with the turns that it played, and gets the
+// race by playing them again in a new game.
+data Played { line: Text, turns: Int }
+
+fn replayed(history: [Played]) -> Session {
+  var game = ring_game()
+  for played in history {
+    words = played.line.words().list()
+    _ = game.reply(if words[0] == "toss" { played.line } else { "{words[0]} {played.turns}" })
+  }
+
+  game
+}
+
+fn ring_game() -> Session { Session(ring_race()) }
+
+test "going back is the same as never having played what's taken back" (steps: [Step; 12]) {
+  var game = ring_game(), history = List<Played>()
+  for step in steps {
+    turn = game.race.turn()
+    match step {
+      :play(:junk(text)) => _ = game.reply("fly {text}")
+      :play(input) => {
+        _ = game.reply(spelled(input))
+        turns = game.race.turn() - turn
+        if turns > 0 { history.push(Played { line: spelled(input), turns }) }
+      }
+      :hint => _ = game.reply("hint")
+      :undo => {
+        screen = game.reply("undo")
+        had_played = history.pop() is not none
+        expect screen == if had_played { back_to(game) } else { ["There's nothing to undo."] }
+      }
+      :back(count) => {
+        screen = game.reply("back {count}")
+        expect screen
+          == if count < turn {
+            back_to(game)
+          } else {
+            ["Give a turn that has been played, as in back 12."]
+          }
+
+        for _ in count..turn {
+          history[history.size - 1].turns -= 1
+          history.retain(played => played.turns > 0)
+        }
+      }
+    }
+
+    expect game == replayed(history)
+  }
 }
