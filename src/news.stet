@@ -69,7 +69,7 @@ pub fn hint(race: Race) -> List<Text> {
   tosses = coach.best_tosses(race)
   var lines: List<Text> = ["You're {of_standing(coach.standing(race))}."]
   for sequel in tosses {
-    tortoise = race.herd.tortoises[race.taker(sequel.leaf)]
+    tortoise = race.herd.tortoises[sequel.taker]
     lines.push("{toss_command(race, sequel.leaf)} ({tortoise.name}): {of_sequel(race, sequel)}")
   }
 

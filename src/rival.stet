@@ -88,6 +88,9 @@ pub fn choose(race: Race) -> Action {
 // Plays the rival's action, and returns it. Both the game and its previews come through here.
 pub fn play(edit race: Race) -> Action {
   require race.to_act() == :rival
+  claim race.to_act() == :you and race.you == (old race).you
+  claim result == choose(old race)
+  claim (old race).after(result) is some(answered) and identical(race, answered)
 
   answer = choose(race)
   race.act(answer) catch _ { panic("the rival chooses only what's allowed") }

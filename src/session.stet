@@ -16,6 +16,11 @@ data Checkpoint { race: Race, starts_command: Bool }
 pub type Session { race: Race, past: List<Checkpoint> = [], pub readonly has_quit: Bool = false }
   // Whatever is typed is played for you, and never for the rival.
   claim @race.you.turn == @race.rival.turn
+  // The checkpoints are of the starts of the turns up to this one, with none missing.
+  claim every index, checkpoint in @past {
+    checkpoint.race.you.turn == checkpoint.race.rival.turn
+      and checkpoint.race.turn() + @past.size - index == @race.turn()
+  }
 
 pub fn Session.new(take race: Race) -> Session {
   require race.to_act() == :you
