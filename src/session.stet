@@ -8,6 +8,7 @@ import ./news
 import ./race { Action, Race, Refusal }
 import ./rival
 import ./texts
+import ./island { Square }
 
 // The race as it stood at the start of a turn that has since been played.
 data Checkpoint { race: Race, starts_command: Bool }
@@ -21,6 +22,16 @@ pub type Session { race: Race, past: List<Checkpoint> = [], pub readonly has_qui
     checkpoint.race.you.turn == checkpoint.race.rival.turn
       and checkpoint.race.turn() + @past.size - index == @race.turn()
   }
+  // The race was on at each, and one turn's play led from it to the next.
+  claim every index, checkpoint in @past {
+    checkpoint.race.outcome() is none
+      and leads_to(
+        checkpoint.race,
+        if index + 1 < @past.size { @past[index + 1].race } else { @race },
+      )
+  }
+  // So undo can be repeated as far as the first.
+  claim @past.is_empty() or @past[0].starts_command
 
 pub fn Session.new(take race: Race) -> Session {
   require race.to_act() == :you
@@ -53,9 +64,36 @@ spec fn is_one_turn(before: Race, yours: Action, after: Race) -> Bool {
     and identical(after, answered)
 }
 
+spec fn leads_to(before: Race, after: Race) -> Bool {
+  any yours: Action { is_one_turn(before, yours, after) }
+}
+
+// The sequel that's shown for a toss is what the game does when that toss is made.
+pub proof fn a_sequel_comes_true(before: Race, leaf: Square, after: Race) {
+  require before.to_act() == :you, is_one_turn(before, :toss(leaf), after)
+  claim if coach.sequel_of(before, leaf) returns sequel {
+    before.after(:toss(leaf)) is some(seen)
+      and seen.after(sequel.answer) is some(answered)
+      and identical(after, answered)
+      and sequel.standing == after.arrival(:rival) - after.arrival(:you)
+  }
+}
+
+// One command has been added to the past. It began with the race as it was, and all that came
+// before it is untouched.
+spec fn is_remembered(before: Session, after: Session) -> Bool {
+  start = before.past.size
+  start < after.past.size
+    and identical(after.past[..start], before.past[..])
+    and identical(after.past[start].race, before.race)
+    and every index in start..after.past.size {
+      after.past[index].starts_command == (index == start)
+    }
+}
+
 // Plays your action and the rival's answer, and returns their news.
 fn Session.play_turn(edit self, yours: Action, starts_command: Bool) -> List<Text> {
-  proved require @race.outcome() is none
+  proved require @race.outcome() is none and (starts_command or not @past.is_empty())
   claim succeeds == is_legal(old @race, yours)
   claim if fails { identical(self, old self) }
   claim if succeeds {
@@ -64,6 +102,9 @@ fn Session.play_turn(edit self, yours: Action, starts_command: Bool) -> List<Tex
   }
 
   claim if succeeds { is_one_turn(old @race, yours, @race) }
+  claim if succeeds {
+    identical(@past, old @past + [Checkpoint { race: old @race, starts_command }])
+  }
 
   start = @race
   @race.act(yours)
@@ -82,6 +123,7 @@ fn Session.travel(edit self, move: Move?, limit: Turns?) -> List<Text> {
   claim fails == (move is some(first) and not is_legal(old @race, :move(first)))
   claim if fails { identical(self, old self) } else { @race.turn() > (old @race).turn() }
   claim if limit is some(most) { @race.turn() <= (old @race).turn() + most }
+  claim if succeeds { is_remembered(old self, self) }
   claim if succeeds and limit == 1 {
     is_one_turn(old @race, :move(move else (old @race).route(:you)[0]), @race)
   }
@@ -92,6 +134,9 @@ fn Session.travel(edit self, move: Move?, limit: Turns?) -> List<Text> {
     // None of the turns is a toss.
     invariant @race.you.leaves == (old @race).you.leaves
     invariant played >= 0 and @race.turn() == (old @race).turn() + played
+
+    // The turns so far are remembered as one command.
+    invariant if played > 0 { is_remembered(old self, self) }
 
     // No more are played than were asked for.
     invariant if limit is some(most) { played <= most }
@@ -130,9 +175,18 @@ fn Session.travel(edit self, move: Move?, limit: Turns?) -> List<Text> {
   lines
 }
 
+// The race is just as it was at a checkpoint, and only what came before that is left of the past.
+spec fn is_rewound(before: Session, after: Session) -> Bool {
+  kept = after.past.size
+  kept < before.past.size
+    and identical(after.past[..], before.past[..kept])
+    and identical(after.race, before.past[kept].race)
+}
+
 // Returns to a checkpoint, and forgets it and all that came after.
 fn Session.rewind(edit self, index: Size) -> List<Text> {
   proved require index < @past.size
+  claim is_rewound(old self, self) and @past.size == index
 
   @race = @past[index].race
   @past.truncate(index)
@@ -154,7 +208,7 @@ spec fn is_played(race: Race, command: Command) -> Bool {
 // One that isn't played costs nothing. One that is takes a turn, or at most as many as were asked
 // for, and only a toss takes a leaf.
 spec fn has_fair_cost(before: Race, command: Command, after: Race) -> Bool {
-  if command is :undo | :back(_) and after.turn() < before.turn() { return true }
+  if command is :undo | :back(_) { return true }  // `has_right_past` says where these lead.
   if not is_played(before, command) { return identical(after, before) }
   turns = after.turn() - before.turn()
   leaves = before.you.leaves - after.you.leaves
@@ -176,9 +230,41 @@ spec fn is_as_told(before: Race, command: Command, after: Race) -> Bool {
   }
 }
 
+// A command that's played is remembered. Undo takes back the last one, and back goes to any turn
+// that has been played. Anything else leaves the race and its past alone.
+spec fn has_right_past(before: Session, command: Command, after: Session) -> Bool {
+  now = before.race.turn()
+  match command {
+    :undo if not before.past.is_empty() => is_rewound(before, after)
+      and every index in after.past.size..before.past.size {
+        before.past[index].starts_command == (index == after.past.size)
+      }
+    :back(turn) if now - before.past.size <= turn < now =>
+      is_rewound(before, after) and after.race.turn() == turn
+    else => if is_played(before.race, command) {
+      is_remembered(before, after)
+    } else {
+      identical(after.race, before.race) and identical(after.past, before.past)
+    }
+  }
+}
+
+// However long a command was, undo leaves no trace of it.
+pub proof fn undo_leaves_no_trace(
+  start: Session,
+  command: Command,
+  played: Session,
+  undone: Session,
+) {
+  require is_played(start.race, command), has_right_past(start, command, played)
+  require has_right_past(played, :undo, undone)
+  claim identical(undone.race, start.race) and identical(undone.past, start.past)
+}
+
 fn Session.obey(edit self, command: Command) -> List<Text> {
   claim has_fair_cost(old @race, command, @race)
   claim is_as_told(old @race, command, @race)
+  claim has_right_past(old self, command, self)
   claim if fails { identical(self, old self) }
   claim @has_quit == (old @has_quit or command is :quit)
 
@@ -227,6 +313,7 @@ pub fn Session.reply(edit self, line: Str) -> List<Text> {
   claim if commands.parse(old @race.island, line) returns command {
     has_fair_cost(old @race, command, @race)
       and is_as_told(old @race, command, @race)
+      and has_right_past(old self, command, self)
       and @has_quit == (command is :quit)
   }
 
