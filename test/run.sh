@@ -11,6 +11,22 @@ tail -n 2 won | head -n 1 | grep -qF 'You win by 10 turns!'
 yes 'wait 9223372036854775807' | head -n 9 | "$PROGRAM" --race -9223372036854775808 > idle
 grep -vxF -e 'The race is over.' -e 'Your move: undo, back or quit.' idle | tail -n 1 | grep -qF 'The rival wins by'
 
+# A hint comes within five seconds. This was the slowest of 2,800 positions that were timed.
+printf '%s\n' 'go 6' 'go 1' 'go 3' 'hint' | timeout 5 "$PROGRAM" --race 27 > hinted
+grep -q '^Advice: ' hinted
+
+# A lost race can be taken back to its start, and then won just as it was above.
+{
+  yes 'wait 999' | head -n 9
+  yes 'undo' | head -n 9
+  printf '%s\n' 'toss 1' '' 'go 28' 'toss 5' 'go 13' 'toss 5' 'go 99'
+} | "$PROGRAM" --race 27 > retried
+grep -qF 'The rival wins by' retried
+sed -n '/^Turn 1: You tossed/,$p' won > first
+sed -n '/^Turn 1: You tossed/,$p' retried > second
+[ -s first ]
+cmp first second
+
 # Bytes that aren't text, and a line of 10 MB, are only mistakes.
 { printf '\377\033[2J\n'; head -c 10000000 /dev/zero | tr '\0' x; printf '\r\nquit\r\n'; } | "$PROGRAM" > junk
 [ "$(grep -c "I don't know that command" junk)" = 2 ]
