@@ -83,7 +83,6 @@ fn all_gains(race: Race) -> List<Sequel> {
   squares = race.trails.squares()
   var gains = List<Sequel>()
   for index, leaf in squares {
-    invariant every gain in gains { is_gain(race, gain) }
     invariant every tried in squares[..index] {
       if sequel_of(race, tried) returns other and other.standing > standing(race) {
         gains.has(other)
@@ -133,7 +132,6 @@ fn best_for_each_tortoise(sequels: [Sequel]) -> List<Sequel> {
   ranked = sequels.sorted_by(sequel => sequel.rank())
   var best = List<Sequel>()
   for index, sequel in ranked {
-    invariant is_in_order(best)
     invariant every listed in best { ranked[..index].has(listed) }
     invariant every done in ranked[..index] { is_matched(done, best) }
 

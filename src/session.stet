@@ -3,12 +3,12 @@ import ./board
 import ./coach
 import ./commands { Command, Mistake, Turns }
 import ./driving { Move, Obstacle }
+import ./island { Square }
 import ./map
 import ./news
 import ./race { Action, Race, Refusal }
 import ./rival
 import ./texts
-import ./island { Square }
 
 // The race as it stood at the start of a turn that has since been played.
 data Checkpoint { race: Race, starts_command: Bool }
