@@ -1,7 +1,7 @@
 # Notes
 
 ## Open questions
-None.
+- Should a toss that's refused in the middle of a line stop it? The ticket names only a barred way. For now it does, since the later parts were planned round that toss: `go 2, toss J5, go` plays two turns and says `You stop after 2 turns.` with the reason.
 
 ## Rules that must always hold
 1. No courier enters a crossing while a tortoise is on it, and no tortoise ever has to stop for a courier.
@@ -13,6 +13,8 @@ None.
 7. Asking, mistyping or being refused changes neither the race nor what `undo` takes back.
 8. A sequel is exactly what happens if I make that toss. No allowed toss has a better one than the hint's first, and if it lists none, none betters my standing.
 9. Going back restores the race exactly as it was on that turn, leaves and tortoises too, and the same moves then get the same answers.
+10. A line that's played to its end leaves the race just as its parts would, typed one at a time.
+11. One `undo` takes back all that a line played.
 
 ## Other rules that a player would notice
 The game's own `rules` command gives the pace of a tortoise and how it picks its way.
@@ -30,7 +32,11 @@ The game's own `rules` command gives the pace of a tortoise and how it picks its
 - Of equally fast routes, the one suggested can change as a courier drives, and the gates that it's due at change with it. The turn of each stop doesn't.
 - What a lure costs you is the rival's net lead: the turns that you lose, less those that it loses, including the one spent on the toss. So a toss may only clear its own way, or even get you home sooner. Of equal leaves it takes the first in reading order.
 - The rival tosses when that gains it 5 turns or more. If it isn't ahead, and you're due home at most 20 turns after this one, any gain will do. It plays for the margin, so it may toss when it's one square from home.
-- A command for several turns stops early if the rival tosses a leaf or the way is barred. The turns already played stand. `go` with no count also stops when either courier delivers, but not when a gate is announced.
+- A line can list parts with commas between them. Each is a `go`, a direction, a `wait` or a `toss`. They're played in order as one command, for `undo` and `back` too, with all the news and then one board, or the result.
+- A line stops early if the rival tosses a leaf, the race ends, the way is barred or a toss is refused. The turns already played stand, the rest is dropped, and "You stop after 4 turns." counts the whole line's. If its very first turn is refused, only the reason is printed.
+- `go` with no count ends when either courier delivers, but not when a gate is announced. The next part then follows.
+- A line is read whole before any of it is played, so one bad part means that nothing is, and the first bad part gives the message. An empty part, or any other command, gets "Only moves and tosses can share a line.", even after the finish. A mistyped part gets its usual message.
+- One full stop may end a line of moves and tosses, even with only one part. No other command takes one, so `hint.` and a lone `.` are mistyped lines.
 - Your standing is the rival's turn home less yours. A toss's sequel is what the rival would really do on that turn, and your standing afterwards. `try` with an allowed target ends with it, and plain `try` gives none.
 - `hint` answers within five seconds. For each tortoise it lists the best allowed toss that it would take, if the sequel betters your present standing, and the lines come best first. Best means the best standing, then your earliest turn home, then the top row, then the leftmost column.
 - `hint` advises its first toss if that gains you 5 turns or more. If you aren't ahead, and the rival is due home at most 20 turns after this one, any gain will do. Otherwise it advises following the route.
