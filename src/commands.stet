@@ -4,10 +4,23 @@ import ./island { Direction, Island, Square }
 
 pub type Turns = Int where it >= 1
 
-pub type Command =
+// What a line can ask for that takes turns.
+pub type Part =
   | follow_route(Turns?)  // With no count, it goes on until a delivery or a toss.
   | move(Move, Turns)
   | toss(Square)
+
+// The most turns that it takes, or none if it has no count.
+pub fn Part.limit(self) -> Turns? {
+  match self {
+    :follow_route(limit) => limit
+    :move(_, turns) => turns
+    :toss(_) => 1
+  }
+}
+
+pub type Command =
+  | play(Part)
   | undo
   | back(Int)
   | preview(Square)
@@ -57,14 +70,22 @@ fn read_move(word: Str) -> Move {
   :drive(direction else fail Mistake.unknown)
 }
 
+fn read_part(island: Island, words: [Str]) -> Part {
+  match words {
+    ["go"] => :follow_route(none)
+    ["go", count] => :follow_route(read_turns(count))
+    ["toss", ..] => :toss(read_target(island, words[1..]))
+    [move] => :move(read_move(move), 1)
+    [move, count] => :move(read_move(move), read_turns(count))
+    else => fail Mistake.unknown
+  }
+}
+
 pub fn parse(island: Island, line: Str) -> Command {
   lower = line.lower_ascii()
   words = lower.words().list()
   match words {
-    [] => :follow_route(1)
-    ["go"] => :follow_route(none)
-    ["go", count] => :follow_route(read_turns(count))
-    ["toss", ..] => :toss(read_target(island, words[1..]))
+    [] => :play(:follow_route(1))
     ["undo"] => :undo
     ["back", turn] => :back(turn.to_int() else fail Mistake.bad_turn)
     ["back", ..] => fail Mistake.bad_turn
@@ -76,8 +97,6 @@ pub fn parse(island: Island, line: Str) -> Command {
     ["rules"] => :rules
     ["help"] | ["?"] => :help
     ["quit"] => :quit
-    [move] => :move(read_move(move), 1)
-    [move, count] => :move(read_move(move), read_turns(count))
-    else => fail Mistake.unknown
+    else => :play(read_part(island, words))
   }
 }

@@ -3,13 +3,13 @@ import ./helpers { at }
 fn typed(line: Str) -> Command { parse(Island("H3M\n..."), line) }
 
 test "commands are read in any case, with any spacing" {
-  expect typed("") == :follow_route(1)
-  expect typed("go") == :follow_route(none)
-  expect typed("  GO \t 12 ") == :follow_route(12)
-  expect typed("w") == :move(:drive(:west), 1)
-  expect typed("North 3") == :move(:drive(:north), 3)
-  expect typed("wait 2") == :move(:wait, 2)
-  expect typed(each("toss 3", "toss gate 3", "toss b1")) == :toss(at("B1"))
+  expect typed("") == :play(:follow_route(1))
+  expect typed("go") == :play(:follow_route(none))
+  expect typed("  GO \t 12 ") == :play(:follow_route(12))
+  expect typed("w") == :play(:move(:drive(:west), 1))
+  expect typed("North 3") == :play(:move(:drive(:north), 3))
+  expect typed("wait 2") == :play(:move(:wait, 2))
+  expect typed(each("toss 3", "toss gate 3", "toss b1")) == :play(:toss(at("B1")))
   expect typed("try C2") == :preview(at("C2"))
   expect typed("try") == :preview_gates
   expect typed(each("hint", "HINT")) == :hint

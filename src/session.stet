@@ -1,8 +1,8 @@
 // A game as a conversation: each line from the player gets some lines in reply.
 import ./board
 import ./coach
-import ./commands { Command, Mistake, Turns }
-import ./driving { Move, Obstacle }
+import ./commands { Command, Mistake, Part }
+import ./driving { Obstacle }
 import ./island { Square }
 import ./map
 import ./news
@@ -114,49 +114,65 @@ fn Session.play_turn(edit self, yours: Action, starts_command: Bool) -> List<Tex
   news.of_action(start, yours, middle) + news.of_action(middle, answer, @race)
 }
 
-// Repeats a move, or follows the suggested route if there's none. It stops early if the rival
-// tosses a leaf, so that the player can think again, or if the way is barred. With no limit, it
-// stops at any delivery too.
-fn Session.travel(edit self, move: Move?, limit: Turns?) -> List<Text> {
+// What a part has you do on the turn in hand.
+fn next_action(race: Race, part: Part) -> Action {
+  match part {
+    :follow_route(_) => :move(race.route(:you)[0])
+    :move(move, _) => :move(move)
+    :toss(leaf) => :toss(leaf)
+  }
+}
+
+// The same, for claims.
+spec fn told_action(race: Race, part: Part) -> Action {
+  match part {
+    :follow_route(_) => :move(race.route(:you)[0])
+    :move(move, _) => :move(move)
+    :toss(leaf) => :toss(leaf)
+  }
+}
+
+spec fn can_begin(race: Race, part: Part) -> Bool {
+  part is :follow_route(_) or is_legal(race, told_action(race, part))
+}
+
+// Plays a part a turn at a time. It stops early if the rival tosses a leaf, so that the player can
+// think again, or if the way is barred. With no limit, it stops at any delivery too.
+fn Session.play_part(edit self, part: Part) -> List<Text> {
   proved require @race.outcome() is none
-  claim @race.you.leaves == (old @race).you.leaves
-  claim fails == (move is some(first) and not is_legal(old @race, :move(first)))
+  claim fails == not can_begin(old @race, part)
   claim if fails { identical(self, old self) } else { @race.turn() > (old @race).turn() }
-  claim if limit is some(most) { @race.turn() <= (old @race).turn() + most }
+  claim if succeeds {
+    @race.you.leaves == (old @race).you.leaves - if part is :toss(_) { 1 } else { 0 }
+  }
+
+  claim if part.limit() is some(most) { @race.turn() <= (old @race).turn() + most }
   claim if succeeds { is_remembered(old self, self) }
-  claim if succeeds and limit == 1 {
-    is_one_turn(old @race, :move(move else (old @race).route(:you)[0]), @race)
+  claim if succeeds and part.limit() == 1 {
+    is_one_turn(old @race, told_action(old @race, part), @race)
   }
 
   var lines = List<Text>(), played = 0
   rival_leaves = @race.rival.leaves
-  while played != limit and @race.outcome() is none and @race.rival.leaves == rival_leaves {
-    // None of the turns is a toss.
-    invariant @race.you.leaves == (old @race).you.leaves
+  while played != part.limit() and @race.outcome() is none and @race.rival.leaves == rival_leaves {
+    // Only a toss takes a leaf.
+    invariant @race.you.leaves == (old @race).you.leaves - if part is :toss(_) { played } else { 0 }
     invariant played >= 0 and @race.turn() == (old @race).turn() + played
 
     // The turns so far are remembered as one command.
     invariant if played > 0 { is_remembered(old self, self) }
 
     // No more are played than were asked for.
-    invariant if limit is some(most) { played <= most }
+    invariant if part.limit() is some(most) { played <= most }
 
-    // Nothing changes unless the first move is allowed.
-    invariant if played == 0 {
-      identical(self, old self)
-    } else if move is some(first) {
-      is_legal(old @race, :move(first))
-    } else {
-      true
-    }
+    // Nothing changes unless the first action is allowed.
+    invariant if played == 0 { identical(self, old self) } else { can_begin(old @race, part) }
 
-    // The first turn plays that move, or else the route's first.
-    invariant if played == 1 {
-      is_one_turn(old @race, :move(move else (old @race).route(:you)[0]), @race)
-    }
+    // The first turn plays that action.
+    invariant if played == 1 { is_one_turn(old @race, told_action(old @race, part), @race) }
 
     events = @play_turn(
-      :move(move else @race.route(:you)[0]),
+      next_action(@race, part),
       starts_command: played == 0,
     ) catch Obstacle(obstacle) {
       if played == 0 { fail obstacle }
@@ -169,7 +185,7 @@ fn Session.travel(edit self, move: Move?, limit: Turns?) -> List<Text> {
     played += 1
     lines.extend(events)
     lines.append(news.of_gates(@race))
-    if limit is none and not events.is_empty() { break }
+    if part.limit() is none and not events.is_empty() { break }
   }
 
   lines
@@ -197,9 +213,7 @@ fn Session.rewind(edit self, index: Size) -> List<Text> {
 spec fn is_played(race: Race, command: Command) -> Bool {
   if race.outcome() is not none { return false }
   match command {
-    :follow_route(_) => true
-    :move(move, _) => is_legal(race, :move(move))
-    :toss(leaf) => is_legal(race, :toss(leaf))
+    :play(part) => can_begin(race, part)
     :undo | :back(_) => false
     :preview(_) | :preview_gates | :hint | :route | :map | :rules | :help | :quit => false
   }
@@ -213,8 +227,8 @@ spec fn has_fair_cost(before: Race, command: Command, after: Race) -> Bool {
   turns = after.turn() - before.turn()
   leaves = before.you.leaves - after.you.leaves
   match command {
-    :toss(_) => turns == 1 and leaves == 1
-    :move(_, most) | :follow_route(some(most)) => 1 <= turns <= most and leaves == 0
+    :play(:toss(_)) => turns == 1 and leaves == 1
+    :play(:move(_, most)) | :play(:follow_route(some(most))) => 1 <= turns <= most and leaves == 0
     else => turns >= 1 and leaves == 0
   }
 }
@@ -223,9 +237,9 @@ spec fn has_fair_cost(before: Race, command: Command, after: Race) -> Bool {
 spec fn is_as_told(before: Race, command: Command, after: Race) -> Bool {
   if not is_played(before, command) { return true }
   match command {
-    :toss(leaf) => is_one_turn(before, :toss(leaf), after)
-    :move(move, 1) => is_one_turn(before, :move(move), after)
-    :follow_route(some(1)) => is_one_turn(before, :move(before.route(:you)[0]), after)
+    :play(:toss(leaf)) => is_one_turn(before, :toss(leaf), after)
+    :play(:move(move, 1)) => is_one_turn(before, :move(move), after)
+    :play(:follow_route(some(1))) => is_one_turn(before, :move(before.route(:you)[0]), after)
     else => true
   }
 }
@@ -270,12 +284,7 @@ fn Session.obey(edit self, command: Command) -> List<Text> {
 
   if @race.outcome() is not none and not command.works_after_finish() { fail Refusal.race_is_over }
   match command {
-    :follow_route(limit) => @report(@travel(none, limit))
-    :move(move, turns) => @report(@travel(move, turns))
-    :toss(leaf) => {
-      events = @play_turn(:toss(leaf), starts_command: true)
-      @report(events + news.of_gates(@race))
-    }
+    :play(part) => @report(@play_part(part))
     :undo => {
       start = @past.find_last_where(checkpoint => checkpoint.starts_command)
       @rewind(start else fail Mistake.nothing_to_undo)

@@ -1,4 +1,5 @@
 import random
+import ./driving { Move }
 import ./helpers {
   any_leaf, at, barred_turns, follow_route, herd_at, printed_arrival, printed_sequel,
   race_under_way, ring_race,
