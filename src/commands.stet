@@ -19,8 +19,10 @@ pub fn Part.limit(self) -> Turns? {
   }
 }
 
+type Parts = List<Part> where it.size > 0
+
 pub type Command =
-  | play(Part)
+  | play(Parts)
   | undo
   | back(Int)
   | preview(Square)
@@ -41,6 +43,7 @@ pub table Mistake | message: Str {
   bad_count       | "Give a number of turns, as in go 3, e 2 or wait 4."
   bad_target      | "Name a gate or a square, as in toss 3 or try F7."
   bad_turn        | "Give a turn that has been played, as in back 12."
+  cannot_share    | "Only moves and tosses can share a line."
   nothing_to_undo | "There's nothing to undo."
 }
 
@@ -81,11 +84,10 @@ fn read_part(island: Island, words: [Str]) -> Part {
   }
 }
 
-pub fn parse(island: Island, line: Str) -> Command {
-  lower = line.lower_ascii()
-  words = lower.words().list()
+// Reads a command that needs a line of its own. Returns none if the words don't name one.
+fn read_lone_command(island: Island, words: [Str]) -> Command? {
   match words {
-    [] => :play(:follow_route(1))
+    [] => :play([:follow_route(1)])
     ["undo"] => :undo
     ["back", turn] => :back(turn.to_int() else fail Mistake.bad_turn)
     ["back", ..] => fail Mistake.bad_turn
@@ -97,6 +99,23 @@ pub fn parse(island: Island, line: Str) -> Command {
     ["rules"] => :rules
     ["help"] | ["?"] => :help
     ["quit"] => :quit
-    else => :play(read_part(island, words))
+    else => none
   }
+}
+
+fn read_shared_part(island: Island, words: [Str]) -> Part {
+  // It's no use asking for a better turn or target in a command that can't be here at all.
+  lone = read_lone_command(island, words) catch _ { fail Mistake.cannot_share }
+  if lone is not none { fail Mistake.cannot_share }
+  read_part(island, words)
+}
+
+pub fn parse(island: Island, line: Str) -> Command {
+  lower = line.lower_ascii()
+  if lower.has(',') {
+    return :play(lower.split(',').map(text => read_shared_part(island, text.words().list())))
+  }
+
+  words = lower.words().list()
+  read_lone_command(island, words) else :play([read_part(island, words)])
 }

@@ -79,15 +79,15 @@ pub proof fn a_sequel_comes_true(before: Race, leaf: Square, after: Race) {
   }
 }
 
-// One command has been added to the past. It began with the race as it was, and all that came
-// before it is untouched.
-spec fn is_remembered(before: Session, after: Session) -> Bool {
+// One command has been added to the past, or if it isn't new, more of the last one. It began with
+// the race as it was, and all that came before it is untouched.
+spec fn is_remembered(before: Session, after: Session, is_new: Bool) -> Bool {
   start = before.past.size
   start < after.past.size
     and identical(after.past[..start], before.past[..])
     and identical(after.past[start].race, before.race)
     and every index in start..after.past.size {
-      after.past[index].starts_command == (index == start)
+      after.past[index].starts_command == (is_new and index == start)
     }
 }
 
@@ -136,31 +136,38 @@ spec fn can_begin(race: Race, part: Part) -> Bool {
   part is :follow_route(_) or is_legal(race, told_action(race, part))
 }
 
-// Plays a part a turn at a time. It stops early if the rival tosses a leaf, so that the player can
-// think again, or if the way is barred. With no limit, it stops at any delivery too.
-fn Session.play_part(edit self, part: Part) -> List<Text> {
-  proved require @race.outcome() is none
-  claim fails == not can_begin(old @race, part)
-  claim if fails { identical(self, old self) } else { @race.turn() > (old @race).turn() }
-  claim if succeeds {
-    @race.you.leaves == (old @race).you.leaves - if part is :toss(_) { 1 } else { 0 }
+// A line goes no further once the race is over, or once the rival has tossed a leaf, so that the
+// player can think again.
+fn is_interrupted(start: Race, now: Race) -> Bool {
+  now.outcome() is not none or now.rival.leaves != start.rival.leaves
+}
+
+// Plays a part a turn at a time, and adds its news to `lines`. With no limit, it ends at any
+// delivery. If a turn is refused, it fails, and the turns before that one stand.
+fn Session.play_part(edit self, part: Part, starts_command: Bool, edit lines: List<Text>) {
+  proved require @race.outcome() is none and (starts_command or not @past.is_empty())
+  spec first = (old @race).turn()
+  claim if can_begin(old @race, part) {
+    @race.turn() > first
+  } else {
+    fails and identical(self, old self)
   }
 
-  claim if part.limit() is some(most) { @race.turn() <= (old @race).turn() + most }
-  claim if succeeds { is_remembered(old self, self) }
-  claim if succeeds and part.limit() == 1 {
-    is_one_turn(old @race, told_action(old @race, part), @race)
-  }
+  claim @race.you.leaves
+    == (old @race).you.leaves - if part is :toss(_) { @race.turn() - first } else { 0 }
+  claim if part.limit() is some(most) { @race.turn() <= first + most }
+  claim if @race.turn() > first { is_remembered(old self, self, starts_command) }
+  claim if @race.turn() == first + 1 { is_one_turn(old @race, told_action(old @race, part), @race) }
 
-  var lines = List<Text>(), played = 0
-  rival_leaves = @race.rival.leaves
-  while played != part.limit() and @race.outcome() is none and @race.rival.leaves == rival_leaves {
+  start = @race
+  var played = 0
+  while played != part.limit() and not is_interrupted(start, @race) {
     // Only a toss takes a leaf.
     invariant @race.you.leaves == (old @race).you.leaves - if part is :toss(_) { played } else { 0 }
     invariant played >= 0 and @race.turn() == (old @race).turn() + played
 
-    // The turns so far are remembered as one command.
-    invariant if played > 0 { is_remembered(old self, self) }
+    // The turns so far are remembered.
+    invariant if played > 0 { is_remembered(old self, self, starts_command) }
 
     // No more are played than were asked for.
     invariant if part.limit() is some(most) { played <= most }
@@ -171,21 +178,36 @@ fn Session.play_part(edit self, part: Part) -> List<Text> {
     // The first turn plays that action.
     invariant if played == 1 { is_one_turn(old @race, told_action(old @race, part), @race) }
 
-    events = @play_turn(
-      next_action(@race, part),
-      starts_command: played == 0,
-    ) catch Obstacle(obstacle) {
-      if played == 0 { fail obstacle }
-      lines.push(
-        "You stop after {played.with_noun("turn", "turns")}. {news.of_obstacle(@race, obstacle)}"
-      )
-      break
-    }
-
+    events = @play_turn(next_action(@race, part), starts_command and played == 0)
     played += 1
     lines.extend(events)
     lines.append(news.of_gates(@race))
     if part.limit() is none and not events.is_empty() { break }
+  }
+}
+
+// Plays the parts in order as one command, and returns their news. It fails only if its very first
+// turn is refused.
+fn Session.play_line(edit self, parts: [Part]) -> List<Text> {
+  proved require @race.outcome() is none and parts.size > 0
+  claim succeeds == can_begin(old @race, parts[0])
+  claim if fails { identical(self, old self) } else { is_remembered(old self, self, is_new: true) }
+
+  start = @race
+  var lines = List<Text>()
+  for index, part in parts {
+    if is_interrupted(start, @race) { break }
+    @play_part(part, starts_command: index == 0, edit lines) catch e {
+      played = @race.turn() - start.turn()
+      if played == 0 { fail e }
+      reason: Text = match e {
+        Obstacle(obstacle) => news.of_obstacle(@race, obstacle)
+        Refusal(refusal) => news.of_refusal(refusal)
+      }
+
+      lines.push("You stop after {played.with_noun("turn", "turns")}. {reason}")
+      break
+    }
   }
 
   lines
@@ -213,7 +235,7 @@ fn Session.rewind(edit self, index: Size) -> List<Text> {
 spec fn is_played(race: Race, command: Command) -> Bool {
   if race.outcome() is not none { return false }
   match command {
-    :play(part) => can_begin(race, part)
+    :play(parts) => can_begin(race, parts[0])
     :undo | :back(_) => false
     :preview(_) | :preview_gates | :hint | :route | :map | :rules | :help | :quit => false
   }
@@ -224,22 +246,23 @@ spec fn is_played(race: Race, command: Command) -> Bool {
 spec fn has_fair_cost(before: Race, command: Command, after: Race) -> Bool {
   if command is :undo | :back(_) { return true }  // `has_right_past` says where these lead.
   if not is_played(before, command) { return identical(after, before) }
+  :play(parts) = command else return false
   turns = after.turn() - before.turn()
   leaves = before.you.leaves - after.you.leaves
-  match command {
-    :play(:toss(_)) => turns == 1 and leaves == 1
-    :play(:move(_, most)) | :play(:follow_route(some(most))) => 1 <= turns <= most and leaves == 0
-    else => turns >= 1 and leaves == 0
-  }
+  turns >= 1
+    and (parts.any(part => part.limit() is none) or turns <= parts.sum(part => part.limit() else 0))
+    and (if parts[0] is :toss(_) { 1 } else { 0 })
+      <= leaves
+      <= parts.count(part => part is :toss(_))
 }
 
 // A command for a single turn plays the very action that it names.
 spec fn is_as_told(before: Race, command: Command, after: Race) -> Bool {
   if not is_played(before, command) { return true }
   match command {
-    :play(:toss(leaf)) => is_one_turn(before, :toss(leaf), after)
-    :play(:move(move, 1)) => is_one_turn(before, :move(move), after)
-    :play(:follow_route(some(1))) => is_one_turn(before, :move(before.route(:you)[0]), after)
+    :play([:toss(leaf)]) => is_one_turn(before, :toss(leaf), after)
+    :play([:move(move, 1)]) => is_one_turn(before, :move(move), after)
+    :play([:follow_route(some(1))]) => is_one_turn(before, :move(before.route(:you)[0]), after)
     else => true
   }
 }
@@ -256,7 +279,7 @@ spec fn has_right_past(before: Session, command: Command, after: Session) -> Boo
     :back(turn) if now - before.past.size <= turn < now =>
       is_rewound(before, after) and after.race.turn() == turn
     else => if is_played(before.race, command) {
-      is_remembered(before, after)
+      is_remembered(before, after, is_new: true)
     } else {
       identical(after.race, before.race) and identical(after.past, before.past)
     }
@@ -284,7 +307,7 @@ fn Session.obey(edit self, command: Command) -> List<Text> {
 
   if @race.outcome() is not none and not command.works_after_finish() { fail Refusal.race_is_over }
   match command {
-    :play(part) => @report(@play_part(part))
+    :play(parts) => @report(@play_line(parts))
     :undo => {
       start = @past.find_last_where(checkpoint => checkpoint.starts_command)
       @rewind(start else fail Mistake.nothing_to_undo)

@@ -100,6 +100,12 @@ test "mistakes, refusals and questions cost nothing" {
     "map",
     "rules",
     "help",
+    "n, e",
+    "toss a1, e",
+    "e, fly",
+    "e, toss 9",
+    "e, quit",
+    "e,",
   )
   expect not game.reply(line).is_empty()
   expect game == small_game()
@@ -195,6 +201,108 @@ test "a command that's cut short by the road is taken back whole, and so is each
   for turn in [3, 2, 1] { expect game.reply("undo")[0] == "Back to turn {turn}." }
 }
 
+// The game after each of these lines has been typed.
+fn typed_in(take game: Session, lines: [Str]) -> Session {
+  for line in lines { _ = game.reply(line) }
+  game
+}
+
+// What's printed after the news, once each of these lines has been typed in a numbered race.
+fn view_after(number: Int, lines: [Str]) -> List<Text> {
+  view(typed_in(Session(setup.numbered_race(number)), lines).race)
+}
+
+test "a plain go ends at its delivery, the next part follows, and back goes into the line" {
+  start = Session(setup.numbered_race(5))
+  var game = copy start
+  expect game.reply("go,go , WAIT 2,Go 3")
+    == [
+      "Turn 14: The rival delivered a parcel to the Orchard.",
+      "Turn 17: You delivered a parcel to the Lighthouse.",
+    ] + view_after(5, ["go", "go", "wait 2", "go 3"])
+  expect game.race.turn() == 23
+  expect game.reply("back 16") == back_to(typed_in(start, ["go 15"]))
+  expect game.reply("undo") == back_to(start) and game == start
+}
+
+test "a barred way drops the rest of the line, and the turns of all its parts are counted" {
+  start = Session(setup.numbered_race(9))
+  var game = copy start
+  expect game.reply(each("e 2, wait, e 4, n 2", "e 2, wait, e, e, n 2"))
+    == ["You stop after 4 turns. There's no road that way."] + view_after(9, ["e 2", "wait", "e"])
+  expect game.reply("undo") == back_to(start) and game == start
+}
+
+test "a shut gate or a refused toss stops a line too, and says why" {
+  (line, stop) = each(
+    ("toss 1, e 4, e, w", "5 turns. Tortoises have right of way: gate 1 opens on turn 15."),
+    ("e, toss a1, e", "1 turn. A leaf has to land on the grass or on a gate."),
+    ("toss a2, toss a2, e", "1 turn. There's a leaf on that square already."),
+    ("toss a2, toss b2, toss c2, toss d2, e", "3 turns. You have no lettuce left."),
+  )
+  var game = small_game()
+  expect game.reply(line).ends_with(["You stop after {stop}"] + view(game.race))
+  expect stop.starts_with("{game.race.turn() - 1} turn")
+  expect game.reply("undo") == back_to(small_game()) and game == small_game()
+}
+
+test "the rival's toss drops the rest of the line, even on a part's last turn" {
+  var game = Session(setup.numbered_race(6))
+  expect game.reply("toss P3, w 2, toss 1, go 3")
+    == [
+      "Turn 1: You tossed a leaf to P3.",
+      "  Darwin sets off for it, and reaches it on turn 23.",
+      "  Gate 3 is shut on turns 10-13 and 41-44.",
+      "  You get home: 1 turn later. The rival: no change.",
+      "Turn 4: You tossed a leaf to gate 1.",
+      "  Clover sets off for it, and reaches it on turn 17.",
+      "  Gate 1 is shut on turns 16-26.",
+      "  You get home: 1 turn later. The rival: 7 turns later.",
+      "Turn 4: The rival tossed a leaf to I1.",
+      "  Clover turns aside for it, and reaches it on turn 8.",
+      "  Gate 1 is shut on turns 23-33.",
+      "  You get home: no change. The rival: 6 turns sooner.",
+    ] + view_after(6, ["toss P3", "w 2", "toss 1"])
+}
+
+test "a race is won in four lines, and the finish drops the rest of the last" {
+  var game = Session(setup.numbered_race(27))
+  for (line, turn) in [("toss 1, go", 2), ("", 3), ("go 28, toss gate 5", 32)] {
+    _ = game.reply(line)
+    expect game.race.turn() == turn
+  }
+
+  before = game
+  expect game.reply("go 13, toss 5, go 99, n") == [
+    "Turn 34: Gate 5 clangs shut for Darwin.",
+    "Turn 34: Gate 7 clangs shut for Basil.",
+    "Turn 34: You delivered a parcel to the Orchard.",
+    "Turn 45: You tossed a leaf to gate 5.",
+    "  Darwin sets off for it, and reaches it on turn 49.",
+    "  Gate 5 is shut on turns 48-58.",
+    "  You get home: 1 turn later. The rival: 16 turns later.",
+    "Turn 47: The rival delivered a parcel to the Orchard.",
+    "Turn 48: Gate 5 clangs shut for Darwin.",
+    "Turn 64: You delivered a parcel to the Mill.",
+    "Turn 66: The rival delivered a parcel to the Lighthouse.",
+    "Turn 68: Gate 1 clangs shut for Basil.",
+    "Turn 79: You got home to the Harbour.",
+    "",
+    "You win by 10 turns! The tortoises are unimpressed.",
+  ]
+  expect game.reply("n, n") == ["The race is over."]
+  expect game.reply("undo") == back_to(before) and game == before
+}
+
+test "only moves and tosses can share a line" {
+  var game = Session(setup.numbered_race(5))
+  for line in ["hint, go", ", w"] {
+    expect game.reply(line) == ["Only moves and tosses can share a line."]
+  }
+
+  expect game.reply("undo") == ["There's nothing to undo."]
+}
+
 fn finished_game() -> Session {
   var game = small_game()
   _ = game.reply("go 99")
@@ -216,13 +324,14 @@ test "after the finish, the race's own commands are refused" {
     "hint",
     "route",
     "map",
+    "n, n",
   )
   expect game.reply(line) == ["The race is over."] and game == finished_game()
 }
 
 test "after the finish, help, rules and mistyped lines get their usual answers" {
   var game = finished_game(), racing = small_game()
-  line = each("help", "?", "rules", "fly", "go 0", "toss", "try 9", "back", "back 15")
+  line = each("help", "?", "rules", "fly", "go 0", "toss", "try 9", "back", "back 15", "undo, go")
   expect game.reply(line) == racing.reply(line) and game == finished_game()
 }
 
