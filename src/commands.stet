@@ -112,10 +112,13 @@ fn read_shared_part(island: Island, words: [Str]) -> Part {
 
 pub fn parse(island: Island, line: Str) -> Command {
   lower = line.lower_ascii()
-  if lower.has(',') {
-    return :play(lower.split(',').map(text => read_shared_part(island, text.words().list())))
+
+  // Printed directions end with a full stop, so moves and tosses may too.
+  listed = lower.trim_end().trim_suffix(".")
+  if listed.has(',') {
+    return :play(listed.split(',').map(text => read_shared_part(island, text.words().list())))
   }
 
-  words = lower.words().list()
-  read_lone_command(island, words) else :play([read_part(island, words)])
+  read_lone_command(island, lower.words().list())
+    else :play([read_part(island, listed.words().list())])
 }

@@ -62,3 +62,16 @@ test "the first bad part of a line is named" {
   expect typed(each("go, toss", "toss 4, go,")) fails :bad_target
   expect typed("hint, fly") fails :cannot_share
 }
+
+test "one full stop may end a line of moves and tosses, even with only one part" {
+  line = each("West 2", "w", "wait", "go", "toss gate 3", "toss b1", "west 2, north 9, west 6")
+  expect typed(each("{line}.", "{line} . \t")) == typed(line)
+  expect typed(each("{line}..", "{line}. .", ".{line}", "{line}., w")) fails _
+}
+
+test "a full stop isn't Enter or a part, and ends no other command" {
+  expect typed(each(".", " . ", "hint.", "undo.", "quit .", "try.")) fails :unknown
+  expect typed("back 2.") fails :bad_turn
+  expect typed("try 3.") fails :bad_target
+  expect typed(each("w,.", "w, .", ",.", "w, hint.")) fails :cannot_share
+}

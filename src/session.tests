@@ -212,6 +212,38 @@ fn view_after(number: Int, lines: [Str]) -> List<Text> {
   view(typed_in(Session(setup.numbered_race(number)), lines).race)
 }
 
+test "the board's directions can be pasted, and one undo takes them back" {
+  start = Session(setup.numbered_race(6))
+  var game = copy start
+  directions = "west 2, south 1, west 6, north 3, west 2."
+  expect game.opening().last() == "To the Orchard by turn 14: {directions}"
+  expect game.reply(directions)
+    == ["Turn 14: You delivered a parcel to the Orchard."] + view_after(6, ["go 14"])
+  expect game.reply("undo") == back_to(start) and game == start
+  expect game.reply("undo") == ["There's nothing to undo."]
+}
+
+test "pasted directions stop when the rival tosses, and the next line starts afresh" {
+  var game = Session(setup.numbered_race(7))
+  expect game.reply("east 3, north 9, east 3.")
+    == [
+      "Turn 5: The rival tossed a leaf to gate 5.",
+      "  Clover sets off for it, and reaches it on turn 36.",
+      "  Gate 5 is shut on turns 35-45.",
+      "  Gate 7 is shut on turns 20-23 and 57-60.",
+      "  You get home: 6 turns later. The rival: 1 turn later.",
+    ] + view_after(7, ["e 3", "n 2"])
+  expect game.reply("n, go 2") == view_after(7, ["e 3", "n 2", "n", "go 2"])
+  expect game.race.turn() == 9
+}
+
+test "help's example of a line with several parts can be played" {
+  var game = small_game()
+  expect game.reply("help")[0].lines().any(line => line.starts_with("e 2, toss 5, go "))
+  game = Session(setup.numbered_race(9))
+  expect game.reply("e 2, toss 5, go")[0] == "Turn 3: You tossed a leaf to gate 5."
+}
+
 test "a plain go ends at its delivery, the next part follows, and back goes into the line" {
   start = Session(setup.numbered_race(5))
   var game = copy start
@@ -301,6 +333,7 @@ test "only moves and tosses can share a line" {
   }
 
   expect game.reply("undo") == ["There's nothing to undo."]
+  expect game.reply("West 2.") == view_after(5, ["w 2"]) and game.race.turn() == 3
 }
 
 fn finished_game() -> Session {
@@ -354,17 +387,17 @@ fn settled_game(number: Int) -> Session {
   Session(race)
 }
 
-data Leg { stop: Text, turn: Int, commands: List<Text> }
+data Leg { stop: Text, turn: Int, directions: Text, commands: List<Text> }
 
 // Reads a line such as "To the Mill by turn 17: east 2, wait 11, east 3."
 fn read_leg(line: Str) -> Leg? {
   (stop, rest) = (try line.strip_prefix("To ")).cut_text(" by turn ")
   (turn, runs) = (try rest).cut_text(": ")
   commands = (try (try runs).strip_suffix(".")).split_text(", ").map(run => Text(run))
-  Leg { stop, turn: try turn.to_int(), commands }
+  Leg { stop, turn: try turn.to_int(), directions: try runs, commands }
 }
 
-type Driver = type_directions | press_enter
+type Driver = type_directions | paste_directions | press_enter
 
 fn expect_stops_as_printed(take game: Session, driver: Driver) {
   screen = game.reply("map")
@@ -383,6 +416,7 @@ fn expect_stops_as_printed(take game: Session, driver: Driver) {
 
   commands: List<Text> = match driver {
     :type_directions => legs.flat_map(leg => leg.commands)
+    :paste_directions => legs.map(leg => leg.directions)
     :press_enter => List.filled(home - game.race.turn() + 1, Text(""))
   }
 
@@ -404,6 +438,10 @@ fn expect_stops_as_printed(take game: Session, driver: Driver) {
 
 test "typing the printed directions makes each stop on the printed turn" (number: Int) {
   expect_stops_as_printed(settled_game(number), :type_directions)
+}
+
+test "pasting each line of directions makes each stop on the printed turn" (number: Int) {
+  expect_stops_as_printed(settled_game(number), :paste_directions)
 }
 
 test "pressing Enter makes each stop on the printed turn" (number: Int) {
