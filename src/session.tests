@@ -570,3 +570,83 @@ test "going back is the same as never having played what's taken back" (steps: [
     expect game == replayed(history)
   }
 }
+
+// One part of a line: its text, a line that plays just one turn of it, and its count, if it has
+// one.
+data Piece { text: Text, one_turn: Text, turns: Int? }
+
+// Most steering is soon barred, so it's the rarest.
+fn any_piece(race: Race, edit rng: random.Rng) -> Piece {
+  turns = rng.between(1, 4)
+  way = ["n", "e", "s", "w"][rng.below(4)]
+  toss = "toss {any_leaf(race, edit rng)}"
+  match rng.below(8) {
+    0 => Piece { text: "{way} {turns}", one_turn: way, turns }
+    1 => Piece { text: "wait {turns}", one_turn: "wait", turns }
+    2 | 3 => Piece { text: toss, one_turn: toss, turns: 1 }
+    4 | 5 => Piece { text: "go {turns}", one_turn: "", turns }
+    else => Piece { text: "go", one_turn: "", turns: none }
+  }
+}
+
+// `races` has the race before the line, and after each of its turns.
+data Telling { screen: List<Text>, races: List<Race>, is_cut_short: Bool }
+
+// The model of a line types one turn at a time, and goes by the printed news.
+fn told_turn_by_turn(take game: Session, pieces: [Piece]) -> Telling {
+  var told = List<Text>(), races: List<Race> = [game.race]
+  for piece in pieces {
+    var played = 0
+    while played != piece.turns {
+      if game.is_over() or told.any(line => line.contains("The rival tossed")) {
+        return Telling { screen: told + view(game.race), races, is_cut_short: true }
+      }
+
+      screen = game.reply(piece.one_turn)
+      if screen is [reason] {
+        stop = "You stop after {(races.size - 1).with_noun("turn", "turns")}. {reason}"
+        whole = if races.size == 1 { screen } else { told + [stop] + view(game.race) }
+        return Telling { screen: whole, races, is_cut_short: true }
+      }
+
+      events = screen[..screen.find("") else panic("a blank line follows the news")]
+      told.extend(events)
+      races.push(game.race)
+      played += 1
+      if piece.turns is none and events.any(line => line.contains("delivered")) { break }
+    }
+  }
+
+  Telling { screen: told + view(game.race), races, is_cut_short: false }
+}
+
+// Plays a random line, checks it against the model, and checks going back from it.
+fn expect_line_as_modeled(edit game: Session, edit rng: random.Rng) {
+  start = game
+  var pieces = List<Piece>()
+  for _ in 0..rng.between(2, 5) { pieces.push(any_piece(start.race, edit rng)) }
+  model = told_turn_by_turn(start, pieces)
+  expect game.reply(pieces.map(piece => piece.text).join(", ")) == model.screen
+  expect game.race == model.races.last()
+  if not model.is_cut_short {
+    expect game.race == typed_in(start, pieces.map(piece => piece.text[..])).race
+  }
+
+  expect start == if model.races.size == 1 { game } else { typed_in(game, ["undo"]) }
+  for index in 1..model.races.size - 1 {
+    inside = typed_in(game, ["back {model.races[index].turn()}"])
+    expect inside.race == model.races[index] and typed_in(inside, ["undo"]) == start
+  }
+}
+
+test "a line plays and tells what its turns would, and one undo takes it back" (seed: Int) {
+  var game = ring_game(), rng = random.new(seed)
+  for _ in 0..6 {
+    if not game.is_over() { expect_line_as_modeled(edit game, edit rng) }
+  }
+}
+
+test "so does a line on the real island, once the rival has no leaves" (number: Int) {
+  var game = settled_game(number), rng = random.new(number)
+  if not game.is_over() { expect_line_as_modeled(edit game, edit rng) }
+}
