@@ -123,10 +123,10 @@ fn next_action(race: Race, part: Part) -> Action {
   }
 }
 
-// The same, for claims.
+// The same, for claims, which also ask about a courier that's home and has no route left.
 spec fn told_action(race: Race, part: Part) -> Action {
   match part {
-    :follow_route(_) => :move(race.route(:you)[0])
+    :follow_route(_) => :move(race.route(:you).first() else :wait)
     :move(move, _) => :move(move)
     :toss(leaf) => :toss(leaf)
   }
@@ -186,16 +186,43 @@ fn Session.play_part(edit self, part: Part, starts_command: Bool, edit lines: Li
   }
 }
 
+// Parts take at most as many turns as they ask for, and only a toss takes a leaf.
+spec fn is_within_cost(before: Race, parts: [Part], after: Race) -> Bool {
+  turns = after.turn() - before.turn()
+  leaves = before.you.leaves - after.you.leaves
+  (parts.any(part => part.limit() is none) or turns <= parts.sum(part => part.limit() else 0))
+    and 0 <= leaves <= parts.count(part => part is :toss(_))
+    and (turns == 0 or leaves > 0 or parts.first() is not some(:toss(_)))
+}
+
 // Plays the parts in order as one command, and returns their news. It fails only if its very first
 // turn is refused.
 fn Session.play_line(edit self, parts: [Part]) -> List<Text> {
   proved require @race.outcome() is none and parts.size > 0
   claim succeeds == can_begin(old @race, parts[0])
   claim if fails { identical(self, old self) } else { is_remembered(old self, self, is_new: true) }
+  claim is_within_cost(old @race, parts, @race)
+  claim if succeeds and parts.size == 1 and parts[0].limit() == 1 {
+    is_one_turn(old @race, told_action(old @race, parts[0]), @race)
+  }
 
   start = @race
   var lines = List<Text>()
   for index, part in parts {
+    // Nothing changes unless the first action is allowed, and the turns so far are one command.
+    invariant if index == 0 {
+      identical(self, old self)
+    } else {
+      can_begin(old @race, parts[0])
+        and @race.turn() > (old @race).turn()
+        and is_remembered(old self, self, is_new: true)
+    }
+
+    invariant is_within_cost(old @race, parts[..index], @race)
+    invariant if index == 1 and parts[0].limit() == 1 {
+      is_one_turn(old @race, told_action(old @race, parts[0]), @race)
+    }
+
     if is_interrupted(start, @race) { break }
     @play_part(part, starts_command: index == 0, edit lines) catch e {
       played = @race.turn() - start.turn()
@@ -246,25 +273,14 @@ spec fn is_played(race: Race, command: Command) -> Bool {
 spec fn has_fair_cost(before: Race, command: Command, after: Race) -> Bool {
   if command is :undo | :back(_) { return true }  // `has_right_past` says where these lead.
   if not is_played(before, command) { return identical(after, before) }
-  :play(parts) = command else return false
-  turns = after.turn() - before.turn()
-  leaves = before.you.leaves - after.you.leaves
-  turns >= 1
-    and (parts.any(part => part.limit() is none) or turns <= parts.sum(part => part.limit() else 0))
-    and (if parts[0] is :toss(_) { 1 } else { 0 })
-      <= leaves
-      <= parts.count(part => part is :toss(_))
+  after.turn() > before.turn() and command is :play(parts) and is_within_cost(before, parts, after)
 }
 
 // A command for a single turn plays the very action that it names.
 spec fn is_as_told(before: Race, command: Command, after: Race) -> Bool {
   if not is_played(before, command) { return true }
-  match command {
-    :play([:toss(leaf)]) => is_one_turn(before, :toss(leaf), after)
-    :play([:move(move, 1)]) => is_one_turn(before, :move(move), after)
-    :play([:follow_route(some(1))]) => is_one_turn(before, :move(before.route(:you)[0]), after)
-    else => true
-  }
+  :play([part]) = command else return true
+  part.limit() != 1 or is_one_turn(before, told_action(before, part), after)
 }
 
 // A command that's played is remembered. Undo takes back the last one, and back goes to any turn
