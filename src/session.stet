@@ -10,6 +10,8 @@ import ./race { Action, Race, Refusal }
 import ./rival
 import ./texts
 
+part proofs/session
+
 // The race as it stood at the start of a turn that has since been played.
 data Checkpoint { race: Race, starts_command: Bool }
 
@@ -101,6 +103,15 @@ fn Session.play_turn(edit self, yours: Action, starts_command: Bool) -> List<Tex
       and @race.you.leaves == (old @race).you.leaves - if yours is :toss(_) { 1 } else { 0 }
   }
 
+  // There's news just when someone tosses a leaf or makes a stop.
+  claim if succeeds {
+    result.is_empty()
+      == (yours is :move(_)
+        and @race.rival.leaves == (old @race).rival.leaves
+        and @race.you.position.stops_made == (old @race).you.position.stops_made
+        and @race.rival.position.stops_made == (old @race).rival.position.stops_made)
+  }
+
   claim if succeeds { is_one_turn(old @race, yours, @race) }
   claim if succeeds {
     identical(@past, old @past + [Checkpoint { race: old @race, starts_command }])
@@ -159,6 +170,9 @@ fn Session.play_part(edit self, part: Part, starts_command: Bool, edit lines: Li
   claim if @race.turn() > first { is_remembered(old self, self, starts_command) }
   claim if @race.turn() == first + 1 { is_one_turn(old @race, told_action(old @race, part), @race) }
 
+  claim is_part_played(old @race, part, @race)
+  claim succeeds == (is_done(old @race, part, @race) or is_cut_short(old @race, @race))
+
   start = @race
   var played = 0
   while played != part.limit() and not is_interrupted(start, @race) {
@@ -177,6 +191,10 @@ fn Session.play_part(edit self, part: Part, starts_command: Bool, edit lines: Li
 
     // The first turn plays that action.
     invariant if played == 1 { is_one_turn(old @race, told_action(old @race, part), @race) }
+
+    // They're the part's own turns, and a plain go hasn't passed a delivery.
+    invariant after_turns(old @race, part, played) is some(reached) and identical(reached, @race)
+    invariant if part.limit() is none { not is_done(old @race, part, @race) }
 
     events = @play_turn(next_action(@race, part), starts_command and played == 0)
     played += 1
@@ -201,6 +219,7 @@ fn Session.play_line(edit self, parts: [Part]) -> List<Text> {
   proved require @race.outcome() is none and parts.size > 0
   claim succeeds == can_begin(old @race, parts[0])
   claim if fails { identical(self, old self) } else { is_remembered(old self, self, is_new: true) }
+  claim is_line_played(old @race, parts, @race)
   claim is_within_cost(old @race, parts, @race)
   claim if succeeds and parts.size == 1 and parts[0].limit() == 1 {
     is_one_turn(old @race, told_action(old @race, parts[0]), @race)
@@ -221,6 +240,15 @@ fn Session.play_line(edit self, parts: [Part]) -> List<Text> {
     invariant is_within_cost(old @race, parts[..index], @race)
     invariant if index == 1 and parts[0].limit() == 1 {
       is_one_turn(old @race, told_action(old @race, parts[0]), @race)
+    }
+
+    // Wherever the rest of the line leads from here, the whole line does from its start.
+    invariant if is_cut_short(start, @race) {
+      is_line_played(start, parts, @race)
+    } else {
+      every end: Race {
+        if is_line_played(@race, parts[index..], end) { is_line_played(start, parts, end) }
+      }
     }
 
     if is_interrupted(start, @race) { break }
@@ -276,11 +304,16 @@ spec fn has_fair_cost(before: Race, command: Command, after: Race) -> Bool {
   after.turn() > before.turn() and command is :play(parts) and is_within_cost(before, parts, after)
 }
 
-// A command for a single turn plays the very action that it names.
+// A line plays its parts and stops just when it should. One for a single turn plays the very action
+// that it names.
 spec fn is_as_told(before: Race, command: Command, after: Race) -> Bool {
-  if not is_played(before, command) { return true }
-  :play([part]) = command else return true
-  part.limit() != 1 or is_one_turn(before, told_action(before, part), after)
+  :play(parts) = command else return true
+  is_line_played(before, parts, after)
+    and if is_played(before, command) and parts is [part] and part.limit() == 1 {
+      is_one_turn(before, told_action(before, part), after)
+    } else {
+      true
+    }
 }
 
 // A command that's played is remembered. Undo takes back the last one, and back goes to any turn

@@ -1,0 +1,95 @@
+// Says what a line does to the race, a turn at a time, and shows that its parts do the same alone.
+part of session
+
+// The race is over, or the rival has tossed a leaf since `start`.
+spec fn is_cut_short(start: Race, now: Race) -> Bool {
+  now.outcome() is not none or now.rival.leaves != start.rival.leaves
+}
+
+// A part that began at `start` has done all that it asked for.
+spec fn is_done(start: Race, part: Part, now: Race) -> Bool {
+  match part {
+    :follow_route(none) => now.you.position.stops_made != start.you.position.stops_made
+      or now.rival.position.stops_made != start.rival.position.stops_made
+    :follow_route(some(turns)) | :move(_, turns) => now.turn() == start.turn() + turns
+    :toss(_) => now.turn() == start.turn() + 1
+  }
+}
+
+// The race after this many turns of a part, or none if it has to stop sooner.
+spec fn after_turns(start: Race, part: Part, turns: Int) -> Race? {
+  if turns <= 0 { return start }
+  before = try after_turns(start, part, turns - 1)
+  if is_done(start, part, before) or is_cut_short(start, before) { return none }
+  seen = try before.after(told_action(before, part))
+  if seen.to_act() is :you { return none }
+  seen.after(rival.choose(seen))
+}
+
+// The part is played until it's done, cut short or refused, and no further.
+spec fn is_part_played(start: Race, part: Part, end: Race) -> Bool {
+  end.turn() >= start.turn()
+    and after_turns(start, part, end.turn() - start.turn()) is some(reached)
+    and identical(reached, end)
+    and (is_done(start, part, end)
+      or is_cut_short(start, end)
+      or not is_legal(end, told_action(end, part)))
+}
+
+spec fn lets_line_go_on(start: Race, part: Part, end: Race) -> Bool {
+  is_done(start, part, end) and not is_cut_short(start, end)
+}
+
+// The parts are played in order, and those after one that's cut short or refused are dropped.
+spec fn is_line_played(start: Race, parts: [Part], end: Race) -> Bool {
+  part = parts.first() else return identical(end, start)
+  any middle: Race {
+    is_part_played(start, part, middle)
+      and if lets_line_go_on(start, part, middle) {
+        is_line_played(middle, parts[1..], end)
+      } else {
+        identical(end, middle)
+      }
+  }
+}
+
+// A part that has had to stop has no later turns.
+proof fn no_turn_follows(start: Race, part: Part, end: Race, turns: Int) {
+  require is_part_played(start, part, end), turns > end.turn() - start.turn()
+  claim after_turns(start, part, turns) is none
+
+  if turns - 1 > end.turn() - start.turn() { no_turn_follows(start, part, end, turns - 1) }
+}
+
+proof fn a_part_has_one_end(start: Race, part: Part, end: Race) {
+  require is_part_played(start, part, end)
+  claim every other: Race {
+    if is_part_played(start, part, other) { identical(other, end) }
+  } by {
+    if other.turn() > end.turn() {
+      no_turn_follows(start, part, end, other.turn() - start.turn())
+    }
+
+    if end.turn() > other.turn() {
+      no_turn_follows(start, part, other, end.turn() - start.turn())
+    }
+  }
+}
+
+// `races` has the race at first, and after each part has been typed on a line of its own. If none
+// but the last would have stopped a line, then typing them all on one leaves the same race.
+pub proof fn a_line_is_its_parts(parts: [Part], races: [Race], end: Race) {
+  require races.size == parts.size + 1
+  require every index, part in parts { is_line_played(races[index], [part], races[index + 1]) }
+  require every index in 0..parts.size - 1 {
+    lets_line_go_on(races[index], parts[index], races[index + 1])
+  }
+
+  require is_line_played(races[0], parts, end)
+  claim identical(end, races[parts.size])
+
+  if parts.size > 0 {
+    a_part_has_one_end(races[0], parts[0], races[1])
+    if parts.size > 1 { a_line_is_its_parts(parts[1..], races[1..], end) }
+  }
+}
