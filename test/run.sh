@@ -27,6 +27,18 @@ sed -n '/^Turn 1: You tossed/,$p' retried > second
 [ -s first ]
 cmp first second
 
+# Four lines with commas tell the same news as those seven, and four undos take them back.
+printf '%s\n' 'toss 1, go' '' 'go 28, toss 5' 'go 13, toss 5, go 99.' undo undo undo undo | "$PROGRAM" --race 27 > listed
+grep -e '^Turn [0-9]*: ' -e '^You win' won > first
+grep -e '^Turn [0-9]*: ' -e '^You win' listed > second
+cmp first second
+[ "$(grep '^Back to turn' listed | tr -dc '0-9.')" = 32.3.2.1. ]
+
+# A line of a million parts is read whole, so a mistake at its end means that none is played.
+parts() { yes 'wait 9223372036854775807,' | head -n 1000000 | tr -d '\n'; }
+{ parts; echo hint; echo undo; parts; echo go.; echo undo; } | "$PROGRAM" --race 27 > long
+[ "$(grep -cxF -e 'Only moves and tosses can share a line.' -e "There's nothing to undo." -e 'Back to turn 1.' long)" = 3 ]
+
 # Bytes that aren't text, and a line of 10 MB, are only mistakes.
 { printf '\377\033[2J\n'; head -c 10000000 /dev/zero | tr '\0' x; printf '\r\nquit\r\n'; } | "$PROGRAM" > junk
 [ "$(grep -c "I don't know that command" junk)" = 2 ]
