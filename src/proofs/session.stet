@@ -71,6 +71,7 @@ proof fn a_part_has_one_end(start: Race, part: Part, end: Race) {
     }
 
     if end.turn() > other.turn() {
+      // Nor can the other end come sooner, for the same reason.
       no_turn_follows(start, part, other, end.turn() - start.turn())
     }
   }
