@@ -45,28 +45,28 @@ Asking is free. `undo` can be repeated as far as turn 1, but what's taken back c
 
 ## What's proved
 
-These hold for every call that returns. They're about the state of the race, and stop short of the text that's typed and printed.
+The proofs are about what happens in the race once a command has been read. **Reading what you type, and all that's printed, are only tested.** So is the fact that the game always answers: the proofs say that an answer is right when it comes.
 
-- **Crossings.** No courier drives onto a tortoise or ever shares a square with one, and driving or waiting never changes a tortoise's plans.
-- **Lettuce.** A leaf goes to the tortoise with the shortest walk to it over grass and gates, or the first of them in a tie, and no other changes its plans. That tortoise puts the leaf first if it's less than half as far as its current one, and otherwise last. It never jumps a square, and stays on each leaf for the seven turns of its meal.
-- **Tossing.** A toss is accepted exactly when the race is on, the thrower has a leaf and isn't on a shut gate, and the square is grass or a gate with no tortoise or leaf on it. It costs one leaf and a turn standing still.
-- **The forecast.** A gate's list of closures has every turn to come on which it's shut, and no other, provided that no burrow is on the gate. A gate counts as newly shut just when it was open on the turn before. No toss changes which gates are shut on that turn, or where a tortoise is on that turn or the next.
-- **Routes.** The suggested route is legal under the tortoises' current plans, and no mix of driving and waiting finishes sooner. The race allows exactly the moves that the route is judged by, and a stop counts only when it's next on that courier's own list. The turn that a courier is due home, and the turn and square of each move on the way, are that route's. Taking its next move changes neither side's turn home.
+- **Crossings.** No courier ever shares a square with a tortoise. Driving or waiting never changes a tortoise's plans.
+- **Lettuce.** A leaf goes to the tortoise with the shortest walk to it, or the first of them in a tie. No other tortoise changes its plans. The new leaf is eaten first if it's less than half as far as the one that the tortoise is heading for, and otherwise last. A tortoise never jumps a square, and stays on each leaf for the seven turns of its meal.
+- **Tossing.** You can toss exactly when the race is on, you have a leaf, you aren't on a shut gate, and the square is grass or a gate with no tortoise or leaf on it. It costs one leaf and a turn standing still. The same goes for the rival.
+- **The forecast.** Until another leaf is tossed, a gate is shut on the turns that are forecast, and on no others. This assumes that no burrow is on a gate, which is tested. A gate is picked for announcing only on the first turn of each closure. A toss never changes which gates are shut on that turn, or where a tortoise is on that turn or the next.
+- **Routes.** The suggested route can be driven under the tortoises' current plans, and no mix of driving and waiting gets home sooner. Stops count only in order. The turns on which a courier is due home, and at each square on the way, come from that route. Taking its next move changes neither side's turn home.
 - **Equal terms.** The two sides act in turn. They start together with three leaves each, and have the same villages in opposite orders.
-- **The rival.** When it tosses, no other square that it may toss to would leave it further ahead, with both sides then taking their fastest routes. It tosses exactly when the rule in NOTES.md says, and otherwise makes the next move of its fastest route. The game plays what it chose.
-- **Sequels.** There's a sequel just when the toss is allowed. The rival's action in it, and your standing, are those that the game gives if you make that toss.
-- **Hints.** Each toss on the list is allowed, and its sequel betters your standing. A tortoise has one there just when some toss that it would take does so, and it's the best of them. They come best first, and no allowed toss beats the first. A toss counts as worth advising exactly when the rule in NOTES.md says.
-- **Going back.** The game keeps the race as it stood at the start of every turn that's been played, and one turn's play leads from each to the next. `back` accepts just those turns, and `undo` goes to where the last command that played any began, if there is one. Both restore the whole race, and forget only what came after. So a command followed by `undo` leaves no trace, however many parts it had.
-- **Typed lines.** A line that isn't understood, is refused or only asks a question leaves the race, and what can be taken back, as they were. After the finish, only going back changes them. An allowed move or toss is played, for no more turns than were asked for, and only a toss costs you a leaf. A command for one turn plays the very move or toss that it names, and Enter plays the route's next move.
-- **Lines of several turns.** The parts are played in order, and each turn plays the move or toss that its part names. A part ends at its count, or a plain `go` at either courier's next stop. The line stops sooner just when the rival tosses, the race ends or the next action isn't allowed, and then nothing more is played. A line that's played to its end leaves the race just as its parts would, typed one at a time.
+- **The rival.** It tosses exactly when a leaf would gain it 5 turns or more. If it isn't ahead, and you're due home within 20 turns, any gain will do. No other square would leave it further ahead, if both sides then took their fastest routes. When it doesn't toss, it follows its fastest route.
+- **Sequels.** Every allowed toss has a sequel. If you make that toss, the rival does what the sequel says, and your standing is as it says.
+- **Hints.** The list has each tortoise's best allowed toss, if its sequel betters your standing, and nothing else. The best comes first, and no allowed toss beats it. A toss is judged worth a leaf by the rival's rule above, with the sides swapped. That the advice then names the first toss is only tested.
+- **Going back.** `back` goes to the start of any turn that's been played and not taken back, and refuses any other. `undo` takes back the last command that played any turns, all of it, however many parts it had. Both restore the whole race as it was, and forget only what came after.
+- **What a command costs.** A question, a mistyped line, or a line that's refused before its first turn changes neither the race nor what `undo` takes back. After the finish, only going back changes the race. An allowed move or toss is played, for no more turns than you asked for, and only a toss costs you a leaf.
+- **Lines of several turns.** The parts are played in order, and each turn plays the move or toss that its part names. For `go`, that's the route's next move. A part ends at its count, and a plain `go` ends at either courier's next stop. The rest of the line is dropped exactly when the rival tosses, the race ends or your next action isn't allowed. A line that's played to its end leaves the race just as its parts would, typed one at a time.
 
 ## What's only tested
 
 - When a tortoise sets off, reaches each leaf and gets home, that it keeps to the grass and gates, and which of equally short ways it takes. These are compared with a turn-by-turn model on the real island.
 - All that's printed. In random races that are under way, the closures in the timetable, in the news of a toss and in the gates' announcements are compared with the turns on which each gate refuses a courier, and the directions are typed and pasted back in. What a line of several parts prints, with its count of turns, is compared with a model that types one turn at a time. A printed sequel is compared with what the toss then prints, and the hint's lines and advice with a model that really makes every toss. The rest of the map and the news has only examples.
 - That the same moves print the same answers after going back, and which questions are answered after the finish.
-- That a hint comes within five seconds. The slowest of 2,800 positions took about one, and a script times that one.
-- Which command or parts a line is read as, and so which lines count as mistyped.
+- That a hint comes within five seconds. The slowest that's been found takes about one and a half, and a script times another slow one.
+- Which command or parts a line is read as. That includes which lines count as mistyped, and that Enter means `go 1`.
 - Reading the island's chart, and deciding when the race is over and who has won. The proofs take those as given.
 - That both courses are equally long, which is tried for every order of the villages, and that burrows keep their distance from the gates and each other.
 - That every search and every race ends.
