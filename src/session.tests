@@ -278,6 +278,59 @@ test "a shut gate or a refused toss stops a line too, and says why" {
   expect game.reply("undo") == back_to(small_game()) and game == small_game()
 }
 
+// The line gets just the toss's turn and the reason, and leaves the whole game as it was.
+fn expect_refused_whole(edit game: Session, line: Str, turn: Int, reason: Str) {
+  before = game
+  expect game.reply(line)
+    == ["The toss on turn {turn} would be refused, so nothing is played.", reason]
+  expect game == before
+}
+
+test "a refused toss doesn't cost the start of its line" {
+  var game = Session(setup.numbered_race(5))
+  reason = "A leaf has to land on the grass or on a gate."
+  expect_refused_whole(edit game, "toss 1, toss Z9, go", 2, reason)
+  expect_refused_whole(edit game, "go 5, toss A1, go", 6, reason)
+  expect game.reply("undo") == ["There's nothing to undo."]
+  expect game.reply("toss A1, go") == [reason]
+}
+
+test "a toss is judged on its own turn, and undo then takes back the last good command" {
+  start = Session(setup.numbered_race(5))
+  var game = typed_in(start, ["go 2"])
+  for (line, turn, reason) in [
+    ("toss 1, go 3, toss 1", 7, "There's a leaf on that square already."),
+    ("toss 1, go 21, toss 1, go", 25, "There's a tortoise on that square."),
+    ("toss 2, toss 3, toss 5, go 2, toss 6", 8, "You have no lettuce left."),
+  ] {
+    expect_refused_whole(edit game, line, turn, reason)
+  }
+
+  expect game.reply("undo") == back_to(start) and game == start
+  expect game.reply("undo") == ["There's nothing to undo."]
+}
+
+test "a toss from a shut gate refuses its line, but a toss that's dropped isn't judged" {
+  var game = Session(setup.numbered_race(2))
+  screen = game.reply("go 5, toss A1")
+  expect screen[0] == "Turn 1: The rival tossed a leaf to gate 8."
+  expect screen.ends_with(view_after(2, [""]))
+
+  before = game
+  reason = "A tortoise is coming. Drive off the crossing!"
+  expect_refused_whole(edit game, "go 6, wait 2, toss 1", 10, reason)
+  expect game.reply("go 6, wait 3, toss 1")
+    == ["Turn 10: Gate 8 clangs shut for Darwin.", "You stop after 8 turns. {reason}"]
+      + view_after(2, ["", "go 6", "wait 2"])
+  expect game.reply("undo") == back_to(before) and game == before
+}
+
+test "nor is a toss after the finish" {
+  var game = small_game()
+  expect game.reply("go 99, toss a1").last()
+    == "A dead heat! The tortoises are declared the winners."
+}
+
 test "the rival's toss drops the rest of the line, even on a part's last turn" {
   var game = Session(setup.numbered_race(6))
   expect game.reply("toss P3, w 2, toss 1, go 3")
