@@ -147,6 +147,11 @@ spec fn can_begin(race: Race, part: Part) -> Bool {
   part is :follow_route(_) or is_legal(race, told_action(race, part))
 }
 
+// A line is refused whole if its very first turn is, or if any toss that it reaches is.
+spec fn is_accepted(race: Race, parts: [Part]) -> Bool {
+  parts.first() is some(first) and can_begin(race, first) and not reaches_refused_toss(race, parts)
+}
+
 // A line goes no further once the race is over, or once the rival has tossed a leaf, so that the
 // player can think again.
 fn is_interrupted(start: Race, now: Race) -> Bool {
@@ -217,9 +222,9 @@ spec fn is_within_cost(before: Race, parts: [Part], after: Race) -> Bool {
 // turn is refused.
 fn Session.play_line(edit self, parts: [Part]) -> List<Text> {
   proved require @race.outcome() is none and parts.size > 0
-  claim succeeds == can_begin(old @race, parts[0])
+  claim succeeds == is_accepted(old @race, parts)
   claim if fails { identical(self, old self) } else { is_remembered(old self, self, is_new: true) }
-  claim is_line_played(old @race, parts, @race)
+  claim if succeeds { is_line_played(old @race, parts, @race) }
   claim is_within_cost(old @race, parts, @race)
   claim if succeeds and parts.size == 1 and parts[0].limit() == 1 {
     is_one_turn(old @race, told_action(old @race, parts[0]), @race)
@@ -286,11 +291,11 @@ fn Session.rewind(edit self, index: Size) -> List<Text> {
   @report(["Back to turn {@race.turn()}."])
 }
 
-// A command takes time only if it drives, waits or tosses, and the rules allow it to begin.
+// A command takes time only if it drives, waits or tosses, and isn't refused.
 spec fn is_played(race: Race, command: Command) -> Bool {
   if race.outcome() is not none { return false }
   match command {
-    :play(parts) => can_begin(race, parts[0])
+    :play(parts) => is_accepted(race, parts)
     :undo | :back(_) => false
     :preview(_) | :preview_gates | :hint | :route | :map | :rules | :help | :quit => false
   }
@@ -304,12 +309,13 @@ spec fn has_fair_cost(before: Race, command: Command, after: Race) -> Bool {
   after.turn() > before.turn() and command is :play(parts) and is_within_cost(before, parts, after)
 }
 
-// A line plays its parts and stops just when it should. One for a single turn plays the very action
-// that it names.
+// A line that isn't refused plays its parts and stops just when it should. One for a single turn
+// plays the very action that it names.
 spec fn is_as_told(before: Race, command: Command, after: Race) -> Bool {
   :play(parts) = command else return true
+  if not is_played(before, command) { return true }  // `has_fair_cost` says that nothing changes.
   is_line_played(before, parts, after)
-    and if is_played(before, command) and parts is [part] and part.limit() == 1 {
+    and if parts is [part] and part.limit() == 1 {
       is_one_turn(before, told_action(before, part), after)
     } else {
       true

@@ -657,6 +657,11 @@ fn told_turn_by_turn(take game: Session, pieces: [Piece]) -> Telling {
 
       screen = game.reply(piece.one_turn)
       if screen is [reason] {
+        if piece.one_turn.starts_with("toss") and races.size > 1 {
+          warning = "The toss on turn {game.race.turn()} would be refused, so nothing is played."
+          return Telling { screen: [warning, reason], races: races[..1], is_cut_short: true }
+        }
+
         stop = "You stop after {(races.size - 1).with_noun("turn", "turns")}. {reason}"
         whole = if races.size == 1 { screen } else { told + [stop] + view(game.race) }
         return Telling { screen: whole, races, is_cut_short: true }

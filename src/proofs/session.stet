@@ -53,6 +53,18 @@ spec fn is_line_played(start: Race, parts: [Part], end: Race) -> Bool {
   }
 }
 
+// Played in order, the parts come to a toss that isn't allowed on its own turn. One that's dropped
+// before then doesn't count.
+spec fn reaches_refused_toss(start: Race, parts: [Part]) -> Bool {
+  part = parts.first() else return false
+  if part is :toss(leaf) and not start.allows_toss(leaf) { return true }
+  any middle: Race {
+    is_part_played(start, part, middle)
+      and lets_line_go_on(start, part, middle)
+      and reaches_refused_toss(middle, parts[1..])
+  }
+}
+
 // A part that has had to stop has no later turns.
 proof fn no_turn_follows(start: Race, part: Part, end: Race, turns: Int) {
   require is_part_played(start, part, end), turns > end.turn() - start.turn()
