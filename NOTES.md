@@ -1,7 +1,7 @@
 # Notes
 
 ## Open questions
-- Should a toss that's refused in the middle of a line stop it? The ticket names only a barred way. For now it does, since the later parts were planned round that toss: `go 2, toss J5, go` plays two turns and says `You stop after 2 turns.` with the reason.
+None.
 
 ## Rules that must always hold
 1. No courier enters a crossing while a tortoise is on it, and no tortoise ever has to stop for a courier.
@@ -10,7 +10,7 @@
 4. Gates shut just when the forecast says. Only a new leaf changes the forecast, and never for the turn in hand.
 5. The rival plays by my rules: one action a turn, the same few leaves, and a course just as long.
 6. When the rival tosses a leaf, no other square would have put it further ahead of me.
-7. Asking, mistyping or being refused changes neither the race nor what `undo` takes back.
+7. Asking, mistyping or being refused changes neither the race nor what `undo` takes back. That includes a line that's refused for a toss anywhere in it.
 8. A sequel is exactly what happens if I make that toss. No allowed toss has a better one than the hint's first, and if it lists none, none betters my standing.
 9. Going back restores the race exactly as it was on that turn, leaves and tortoises too, and the same moves then get the same answers.
 10. A line that's played to its end leaves the race just as its parts would, typed one at a time.
@@ -33,7 +33,8 @@ The game's own `rules` command gives the pace of a tortoise and how it picks its
 - What a lure costs you is the rival's net lead: the turns that you lose, less those that it loses, including the one spent on the toss. So a toss may only clear its own way, or even get you home sooner. Of equal leaves it takes the first in reading order.
 - The rival tosses when that gains it 5 turns or more. If it isn't ahead, and you're due home at most 20 turns after this one, any gain will do. It plays for the margin, so it may toss when it's one square from home.
 - A line can list parts with commas between them. Each is a `go`, a direction, a `wait` or a `toss`. They're played in order as one command, for `undo` and `back` too, with all the news and then one board, or the result.
-- A line stops early if the rival tosses a leaf, the race ends, the way is barred or a toss is refused. The turns already played stand, the rest is dropped, and "You stop after 4 turns." counts the whole line's. If its very first turn is refused, only the reason is printed.
+- A line stops early if the rival tosses a leaf, the race ends, or a drive or wait is barred. The turns already played stand, the rest is dropped, and "You stop after 4 turns." counts the whole line's. If its very first turn is refused, only the reason is printed.
+- A line that reaches a toss that isn't allowed on its own turn is refused whole, whatever the reason, even a shut gate underfoot. It prints no news and no board, only "The toss on turn 6 would be refused, so nothing is played." and the usual reason. On the line's very first turn, it prints just the reason. A toss that's dropped because the line stopped early isn't judged.
 - `go` with no count ends when either courier delivers, but not when a gate is announced. The next part then follows.
 - A line is read whole before any of it is played, so one bad part means that nothing is, and the first bad part gives the message. An empty part, or any other command, gets "Only moves and tosses can share a line.", even after the finish. A mistyped part gets its usual message.
 - One full stop may end a line of moves and tosses, even with only one part. No other command takes one, so `hint.` and a lone `.` are mistyped lines.

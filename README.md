@@ -28,7 +28,7 @@ Under the map is a timetable of when each of you is due at each gate. Look for a
 
     printf '%s\n' 'toss 1' '' 'go 28' 'toss 5' 'go 13' 'toss 5' 'go 99' | tmp/main --race 27
 
-A line can list moves and tosses with commas between them, and may end with a full stop, so you can paste directions such as `west 2, north 9, west 6.` You see all the news, and then one board. A plain `go` ends at a delivery, and the next part follows. The rest of the line is dropped if the rival tosses, the race ends, the way is barred or a toss is refused. If any part is mistyped, none is played. One `undo` takes back the whole line.
+A line can list moves and tosses with commas between them, and may end with a full stop, so you can paste directions such as `west 2, north 9, west 6.` You see all the news, and then one board. A plain `go` ends at a delivery, and the next part follows. The rest of the line is dropped if the rival tosses, the race ends or the way is barred. If any part is mistyped, or the line reaches a toss that isn't allowed on its turn, none is played. One `undo` takes back the whole line.
 
 ## Learning to beat the rival
 
@@ -57,13 +57,13 @@ The proofs are about what happens in the race once a command has been read. **Re
 - **Sequels.** Every allowed toss has a sequel. If you make that toss, the rival does what the sequel says, and your standing is as it says.
 - **Hints.** The list has each tortoise's best allowed toss, if its sequel betters your standing, and nothing else. The best comes first, and no allowed toss beats it. A toss is judged worth a leaf by the rival's rule above, with the sides swapped. That the advice then names the first toss is only tested.
 - **Going back.** `back` goes to the start of any turn that's been played and not taken back, and refuses any other. `undo` takes back the last command that played any turns, all of it, however many parts it had. Both restore the whole race as it was, and forget only what came after.
-- **What a command costs.** A question, a mistyped line, or a line that's refused before its first turn changes neither the race nor what `undo` takes back. After the finish, only going back changes the race. An allowed move or toss is played, for no more turns than you asked for, and only a toss costs you a leaf.
-- **Lines of several turns.** The parts are played in order, and each turn plays the move or toss that its part names. For `go`, that's the route's next move. A part ends at its count, and a plain `go` ends at either courier's next stop. The rest of the line is dropped exactly when the rival tosses, the race ends or your next action isn't allowed. A line that's played to its end leaves the race just as its parts would, typed one at a time.
+- **What a command costs.** A question, a mistyped line, or a refused line changes neither the race nor what `undo` takes back. A line is refused exactly when its first action isn't allowed, or it reaches a toss that isn't allowed on its own turn. After the finish, only going back changes the race. Any other line is played, for no more turns than you asked for, and only a toss costs you a leaf.
+- **Lines of several turns.** The parts are played in order, and each turn plays the move or toss that its part names. For `go`, that's the route's next move. A part ends at its count, and a plain `go` ends at either courier's next stop. The rest of the line is dropped exactly when the rival tosses, the race ends or your next drive or wait is barred. A line that's played to its end leaves the race just as its parts would, typed one at a time.
 
 ## What's only tested
 
 - When a tortoise sets off, reaches each leaf and gets home, that it keeps to the grass and gates, and which of equally short ways it takes. These are compared with a turn-by-turn model on the real island.
-- All that's printed. In random races that are under way, the closures in the timetable, in the news of a toss and in the gates' announcements are compared with the turns on which each gate refuses a courier, and the directions are typed and pasted back in. What a line of several parts prints, with its count of turns, is compared with a model that types one turn at a time. A printed sequel is compared with what the toss then prints, and the hint's lines and advice with a model that really makes every toss. The rest of the map and the news has only examples.
+- All that's printed. In random races that are under way, the closures in the timetable, in the news of a toss and in the gates' announcements are compared with the turns on which each gate refuses a courier, and the directions are typed and pasted back in. What a line of several parts prints, with its count of turns or the turn of a refused toss, is compared with a model that types one turn at a time. A printed sequel is compared with what the toss then prints, and the hint's lines and advice with a model that really makes every toss. The rest of the map and the news has only examples.
 - That the same moves print the same answers after going back, and which questions are answered after the finish.
 - That a hint comes within five seconds. The slowest that's been found takes about one and a half, and a script times another slow one.
 - Which command or parts a line is read as. That includes which lines count as mistyped, and that Enter means `go 1`.

@@ -218,8 +218,11 @@ spec fn is_within_cost(before: Race, parts: [Part], after: Race) -> Bool {
     and (turns == 0 or leaves > 0 or parts.first() is not some(:toss(_)))
 }
 
-// Plays the parts in order as one command, and returns their news. It fails only if its very first
-// turn is refused.
+// A toss that would be refused on a later turn of its line.
+data RefusedToss { turn: Size, reason: Text }
+
+// Plays the parts in order as one command, and returns their news. If the line is refused, it fails
+// and nothing is played.
 fn Session.play_line(edit self, parts: [Part]) -> List<Text> {
   proved require @race.outcome() is none and parts.size > 0
   claim succeeds == is_accepted(old @race, parts)
@@ -231,6 +234,7 @@ fn Session.play_line(edit self, parts: [Part]) -> List<Text> {
   }
 
   start = @race
+  remembered = @past.size
   var lines = List<Text>()
   for index, part in parts {
     // Nothing changes unless the first action is allowed, and the turns so far are one command.
@@ -256,13 +260,24 @@ fn Session.play_line(edit self, parts: [Part]) -> List<Text> {
       }
     }
 
+    // The line reaches a refused toss just when the rest of it does.
+    invariant reaches_refused_toss(start, parts)
+      == (not is_cut_short(start, @race) and reaches_refused_toss(@race, parts[index..]))
+
     if is_interrupted(start, @race) { break }
+    proof a_refusal_is_here_or_later(@race, parts[index..])
     @play_part(part, starts_command: index == 0, edit lines) catch e {
       played = @race.turn() - start.turn()
       if played == 0 { fail e }
       reason: Text = match e {
         Obstacle(obstacle) => news.of_obstacle(@race, obstacle)
         Refusal(refusal) => news.of_refusal(refusal)
+      }
+
+      if part is :toss(_) {
+        turn = @race.turn()
+        @rewind(remembered)
+        fail RefusedToss { turn, reason }
       }
 
       lines.push("You stop after {played.with_noun("turn", "turns")}. {reason}")
@@ -282,12 +297,18 @@ spec fn is_rewound(before: Session, after: Session) -> Bool {
 }
 
 // Returns to a checkpoint, and forgets it and all that came after.
-fn Session.rewind(edit self, index: Size) -> List<Text> {
+fn Session.rewind(edit self, index: Size) {
   proved require index < @past.size
   claim is_rewound(old self, self) and @past.size == index
 
   @race = @past[index].race
   @past.truncate(index)
+}
+
+fn Session.go_back(edit self, index: Size) -> List<Text> {
+  proved require index < @past.size
+
+  @rewind(index)
   @report(["Back to turn {@race.turn()}."])
 }
 
@@ -365,11 +386,11 @@ fn Session.obey(edit self, command: Command) -> List<Text> {
     :play(parts) => @report(@play_line(parts))
     :undo => {
       start = @past.find_last_where(checkpoint => checkpoint.starts_command)
-      @rewind(start else fail Mistake.nothing_to_undo)
+      @go_back(start else fail Mistake.nothing_to_undo)
     }
     :back(turn) => {
       start = @past.find_where(checkpoint => checkpoint.race.turn() == turn)
-      @rewind(start else fail Mistake.bad_turn)
+      @go_back(start else fail Mistake.bad_turn)
     }
     :preview(leaf) => {
       var after = copy @race
@@ -409,6 +430,10 @@ pub fn Session.reply(edit self, line: Str) -> List<Text> {
       Mistake(mistake) => [mistake.message]
       Obstacle(obstacle) => [news.of_obstacle(@race, obstacle)]
       Refusal(refusal) => [news.of_refusal(refusal)]
+      RefusedToss(toss) => [
+        "The toss on turn {toss.turn} would be refused, so nothing is played.",
+        toss.reason,
+      ]
     }
   }
 }

@@ -265,16 +265,12 @@ test "a barred way drops the rest of the line, and the turns of all its parts ar
   expect game.reply("undo") == back_to(start) and game == start
 }
 
-test "a shut gate or a refused toss stops a line too, and says why" {
-  (line, stop) = each(
-    ("toss 1, e 4, e, w", "5 turns. Tortoises have right of way: gate 1 opens on turn 15."),
-    ("e, toss a1, e", "1 turn. A leaf has to land on the grass or on a gate."),
-    ("toss a2, toss a2, e", "1 turn. There's a leaf on that square already."),
-    ("toss a2, toss b2, toss c2, toss d2, e", "3 turns. You have no lettuce left."),
-  )
+test "a shut gate stops a line too, and the toss that's dropped isn't judged" {
   var game = small_game()
-  expect game.reply(line).ends_with(["You stop after {stop}"] + view(game.race))
-  expect stop.starts_with("{game.race.turn() - 1} turn")
+  stop = "You stop after 5 turns. Tortoises have right of way: gate 1 opens on turn 15."
+  line = each("toss 1, e 4, e, w", "toss 1, e 4, e, toss a1")
+  expect game.reply(line).ends_with([stop] + view(game.race))
+  expect game.race.turn() == 6
   expect game.reply("undo") == back_to(small_game()) and game == small_game()
 }
 
@@ -293,6 +289,16 @@ test "a refused toss doesn't cost the start of its line" {
   expect_refused_whole(edit game, "go 5, toss A1, go", 6, reason)
   expect game.reply("undo") == ["There's nothing to undo."]
   expect game.reply("toss A1, go") == [reason]
+}
+
+test "a line that's refused for a toss says why" {
+  (line, turn, reason) = each(
+    ("e, toss a1, e", 2, "A leaf has to land on the grass or on a gate."),
+    ("toss a2, toss a2, e", 2, "There's a leaf on that square already."),
+    ("toss a2, toss b2, toss c2, toss d2, e", 4, "You have no lettuce left."),
+  )
+  var game = small_game()
+  expect_refused_whole(edit game, line, turn, reason)
 }
 
 test "a toss is judged on its own turn, and undo then takes back the last good command" {

@@ -20,7 +20,8 @@ pub const help = """
   wait, wait 3     stay where you are
   toss 3, toss F7  toss a leaf to gate 3, or to the grass at F7
   e 2, toss 5, go  play moves and tosses in order, as one command. The rest is
-                   dropped if one is refused, the rival tosses or the race ends
+                   dropped if the way is barred, the rival tosses or the race
+                   ends. If it reaches a toss that's refused, nothing is played
   try 3, try F7    see what that toss would do and the rival's answer, for free
   try              compare a leaf on each of the gates, for free
   hint             see each tortoise's best toss and get advice, for free

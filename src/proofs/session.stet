@@ -89,6 +89,20 @@ proof fn a_part_has_one_end(start: Race, part: Part, end: Race) {
   }
 }
 
+// Only the first part's one end can lead on to a refused toss.
+proof fn a_refusal_is_here_or_later(start: Race, parts: [Part]) {
+  require parts.size > 0
+  claim every end: Race {
+    if is_part_played(start, parts[0], end) {
+      reaches_refused_toss(start, parts)
+        == ((parts[0] is :toss(leaf) and not start.allows_toss(leaf))
+          or (lets_line_go_on(start, parts[0], end) and reaches_refused_toss(end, parts[1..])))
+    }
+  } by {
+    if is_part_played(start, parts[0], end) { a_part_has_one_end(start, parts[0], end) }
+  }
+}
+
 // `races` has the race at first, and after each part has been typed on a line of its own. If none
 // but the last would have stopped a line, then typing them all on one leaves the same race.
 pub proof fn a_line_is_its_parts(parts: [Part], races: [Race], end: Race) {
