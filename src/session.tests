@@ -512,6 +512,76 @@ test "the printed turns hold when the suggestion changes to an equally fast rout
   expect_stops_as_printed(settled_game(each(349, 472)), :press_enter)
 }
 
+// The cells of the timetable's "You due" row, and the directions to your next stop.
+fn shown_route(screen: [Text]) -> (Text, Text) {
+  due = screen.filter_map(line => line.strip_prefix("You due "))[0]
+  (due.words().list().join(" "), screen[screen.size - 1])
+}
+
+// In race 2, this is the way on from gate 3. It's as fast to turn back and wait at gate 8.
+const on_to_the_orchard = "west 3, south 2, west 5, south 3, west 3, south 2, west 5."
+
+test "go drives the directions that were just printed" {
+  var game = typed_in(Session(setup.numbered_race(2)), ["go"])
+  expect shown_route(game.reply("go"))
+    == (
+      "- 26,58 16 31,53 - 73 39,45 - 78",
+      "To the Orchard by turn 42: north 3, west 2, north 4, {on_to_the_orchard}",
+    )
+
+  screen = game.reply("go 10")
+  expect screen[..3] == ["Turn 16: The rival delivered a parcel to the Mill.", "", "Turn 21"]
+  expect shown_route(screen)
+    == (
+      "- 26,58 - 31,53 - 73 39,45 - 78",
+      "To the Orchard by turn 42: west 2, south 2, west 5, south 3, west 3, south 2, west 5.",
+    )
+
+  _ = game.reply("undo")
+  expect game.reply("north 3, west 2, north 4, west 1") == screen
+}
+
+test "typing the route's own moves keeps it, and so does going back" {
+  var game = typed_in(Session(setup.numbered_race(2)), ["go", "go"])
+  screen = game.reply("north 3")
+  directions = "To the Orchard by turn 42: west 2, north 4, {on_to_the_orchard}"
+  expect shown_route(screen) == ("- 26,58 16 31,53 - 73 39,45 - 78", directions)
+  expect game.reply("route")[..4] == [
+    "You:",
+    directions,
+    "To the Mill by turn 65: east 5, north 2, east 3, north 3, east 5, north 2, east 3.",
+    "To the Harbour by turn 80: west 3, south 9, west 3.",
+  ]
+
+  expect game.reply("").last() == "To the Orchard by turn 42: west 1, north 4, {on_to_the_orchard}"
+  _ = game.reply("go 6")
+  expect game.reply("back 14") == ["Back to turn 14."] + screen
+  expect game.reply("go 2").last() == "To the Orchard by turn 42: north 4, {on_to_the_orchard}"
+}
+
+test "another move or a toss has the route chosen afresh, and undo brings back the old one" {
+  var game = typed_in(Session(setup.numbered_race(2)), ["go", "go 12"])
+  expect shown_route(game.reply(each("wait", "toss 1")))
+    == (
+      "- 58 - 53 - 73 45 21 26,78",
+      "To the Orchard by turn 42: south 3, west 2, wait 1, west 3, south 2, west 5, south 1, west 6, north 3, west 2.",
+    )
+  expect game.reply("undo").last()
+    == "To the Orchard by turn 42: west 2, north 4, {on_to_the_orchard}"
+}
+
+test "the route that's chosen after both sides have tossed is kept too" {
+  var game = typed_in(Session(setup.numbered_race(14)), ["toss 1"])
+  for (line, due, moves) in [
+    ("go 26", "- 41 31 46 - - 54 - -", "north 1, west 2, north 4"),
+    ("", "- 41 31 46 - - 54 - -", "west 2, north 4"),
+    ("go 3", "- 41 - 46 - - 54 - -", "north 3"),
+  ] {
+    expect shown_route(game.reply(line))
+      == (due, "To the Orchard by turn 57: {moves}, {on_to_the_orchard}")
+  }
+}
+
 // Reads the turn from a line of news, such as "Turn 7: You delivered a parcel to the Mill."
 fn read_date(line: Str) -> Int? {
   (turn, some(_)) = (try line.strip_prefix("Turn ")).cut(':') else return none
