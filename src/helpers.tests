@@ -22,6 +22,18 @@ pub fn ring_race() -> Race {
   Race(Island(chart), herd_at(["E1", "C3", "G4"]), [:mill, :fort])
 }
 
+// Each side of the square has a gate with a tortoise near it, so two routes are often equally fast.
+pub fn square_race() -> Race {
+  chart = """
+    F+1+M
+    +...+
+    2...3
+    +...+
+    H+4+O
+    """
+  Race(Island(chart), herd_at(["C2", "B3", "D3", "C4"]), [:mill, :fort, :orchard])
+}
+
 pub fn follow_route(race: Race, side: Side) -> Action { :move(race.route(side).first() else :wait) }
 
 // Half of these land on gates, so that roads are often shut.

@@ -236,6 +236,16 @@ pub fn Race.act(edit self, action: Action) {
     @herd == (old @herd).lured(old @trails, leaf, (old self).turn())
   }
 
+  // Your route stands while you make its moves and nobody tosses. Otherwise it's chosen afresh.
+  spec shown = (old self).route(:you)
+  claim if succeeds {
+    @route(:you) == match action {
+      :move(_) if actor is :rival => shown
+      :move(move) if shown.first() == move => shown[1..]
+      else => routes.fastest(@course(:you), @departure(:you))
+    }
+  }
+
   if @outcome() is not none { fail Refusal.race_is_over }
   side = @to_act()
   turn = @turn()

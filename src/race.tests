@@ -1,5 +1,7 @@
+import random
 import ./driving
-import ./helpers { at, herd_at }
+import ./helpers { any_leaf, at, follow_route, herd_at, square_race }
+import ./island { Direction }
 
 const east: Action = :move(:drive(:east))
 const west: Action = :move(:drive(:west))
@@ -102,5 +104,38 @@ test "whatever both sides do, no courier meets a tortoise" (steps: List<Step>) {
     race.act(action) catch _ { expect race == before }
     tortoise = race.herd.tortoises[0].square_on(race.turn())
     expect tortoise != race.you.position.square and tortoise != race.rival.position.square
+  }
+}
+
+fn searched_route(race: Race, side: Side) -> List<Move> {
+  courier = race.courier(side)
+  routes.fastest(race.course(side), Departure { position: courier.position, turn: courier.turn })
+}
+
+test "your route is chosen afresh just when someone tosses or you steer off it" (seed: Int) {
+  var race = square_race(), rng = random.new(seed)
+  expect race.route(:you) == searched_route(race, :you)
+  while race.outcome() is none {
+    side = race.to_act()
+    shown = race.route(:you)
+    planned = follow_route(race, side)
+    action: Action = match rng.below(12) {
+      0 | 1 => :toss(any_leaf(race, edit rng))
+      2 => :move(:drive(Direction.all[rng.below(4)]))
+      3 => wait
+      else => planned
+    }
+
+    race.act(action) catch _ { continue }
+    if action is :move(_) and side is :rival {
+      expect race.route(:you) == shown
+    } else if action == planned {
+      expect race.route(:you) == shown[1..]
+    } else {
+      expect race.route(:you) == searched_route(race, :you)
+    }
+
+    expect race.route(:you).size == searched_route(race, :you).size
+    expect race.route(:rival) == searched_route(race, :rival)
   }
 }

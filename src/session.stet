@@ -8,6 +8,7 @@ import ./map
 import ./news
 import ./race { Action, Race, Refusal }
 import ./rival
+import ./routes
 import ./texts
 
 part proofs/session

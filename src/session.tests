@@ -1,8 +1,8 @@
 import random
 import ./driving { Move }
 import ./helpers {
-  any_leaf, at, barred_turns, follow_route, herd_at, printed_arrival, printed_sequel,
-  race_under_way, ring_race,
+  any_leaf, at, barred_turns, follow_route, herd_at, played_at_random, printed_arrival,
+  printed_sequel, race_under_way, ring_race, square_race,
 }
 import ./island { Island }
 import ./setup
@@ -579,6 +579,34 @@ test "the route that's chosen after both sides have tossed is kept too" {
   ] {
     expect shown_route(game.reply(line))
       == (due, "To the Orchard by turn 57: {moves}, {on_to_the_orchard}")
+  }
+}
+
+// Your directions all the way home, as `route` prints them, with a word for each turn.
+fn printed_moves(take game: Session) -> List<Text> {
+  lines = game.reply("route")
+  legs = lines[..lines.find("The rival:") else panic("both routes are given")].filter_map(read_leg)
+  legs.flat_map(leg => leg.commands).flat_map(run => {
+    (name, count) = run.cut(' ')
+    List.filled(count?.to_int() else panic("a run has a count"), Text(name))
+  })
+}
+
+test "until someone tosses, the directions are the rest of those that I follow" (seed: Int) {
+  var game = Session(played_at_random(square_race(), 8, seed)), rng = random.new(seed)
+  while not game.is_over() {
+    before = game.race
+    shown = printed_moves(game)
+    count = rng.between(1, min(3, shown.size))
+    _ = game.reply(match rng.below(3) {
+      0 => ""
+      1 => "go {count}"
+      else => shown[..count].join(", ")
+    })
+
+    if not game.is_over() and game.race.rival.leaves == before.rival.leaves {
+      expect printed_moves(game) == shown[game.race.turn() - before.turn()..]
+    }
   }
 }
 

@@ -65,6 +65,22 @@ spec fn reaches_refused_toss(start: Race, parts: [Part]) -> Bool {
   }
 }
 
+// However many turns `go` has played, it has driven the route that was shown at its start. Unless
+// the rival has just tossed, the rest of that route is still the suggestion.
+pub proof fn go_drives_the_route_shown(start: Race, limit: commands.Turns?, turns: Int) {
+  require start.to_act() == :you, turns >= 0
+
+  spec shown = start.route(:you)
+  claim if after_turns(start, :follow_route(limit), turns) is some(now) {
+    turns <= shown.size
+      and routes.end_of(start.course(:you), start.departure(:you), shown[..turns])
+        == now.you.position
+      and (now.rival.leaves != start.rival.leaves or now.route(:you) == shown[turns..])
+  }
+
+  if turns > 0 { go_drives_the_route_shown(start, limit, turns - 1) }
+}
+
 // A part that has had to stop has no later turns.
 proof fn no_turn_follows(start: Race, part: Part, end: Race, turns: Int) {
   require is_part_played(start, part, end), turns > end.turn() - start.turn()
