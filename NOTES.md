@@ -12,9 +12,10 @@ None.
 6. When the rival tosses a leaf, no other square would have put it further ahead of me.
 7. Asking, mistyping or being refused changes neither the race nor what `undo` takes back. That includes a line that's refused for a toss anywhere in it.
 8. A sequel is exactly what happens if I make that toss. No allowed toss has a better one than the hint's first, and if it lists none, none betters my standing.
-9. Going back restores the race exactly as it was on that turn, leaves and tortoises too, and the same moves then get the same answers.
+9. Going back restores the race exactly as it was on that turn, with its leaves, tortoises and my route, and the same moves then get the same answers.
 10. A line that's played to its end leaves the race just as its parts would, typed one at a time.
 11. One `undo` takes back all that a line played.
+12. Until someone tosses or I steer off it, `go` drives exactly the route that I was shown.
 
 ## Other rules that a player would notice
 The game's own `rules` command gives the pace of a tortoise and how it picks its way.
@@ -29,7 +30,9 @@ The game's own `rules` command gives the pace of a tortoise and how it picks its
 - A closure has no least notice. A tortoise that's already beside a gate can shut it 3 turns after a toss.
 - A gate is announced once for each unbroken closure, however many tortoises cause it, and not after the finish.
 - Burrows are at least 3 steps from any gate and 8 from each other.
-- Of equally fast routes, the one suggested can change as a courier drives, and the gates that it's due at change with it. The turn of each stop doesn't.
+- While you make your route's next move and nobody tosses, the suggestion is exactly the rest of it, all the way home, in the directions, `route`, the map and the "You due" row. It makes no difference whether you move by Enter, by `go` or by typing that direction or `wait`.
+- Your route is chosen afresh on turn 1, after a toss by either side, and after any other move of yours, with no regard to the one that you had. A toss counts even when the route said to wait.
+- The rival's route is chosen afresh on every turn. So it can change to an equally fast one as the rival drives, and the gates that it's due at change with it. The turn of each stop doesn't.
 - What a lure costs you is the rival's net lead: the turns that you lose, less those that it loses, including the one spent on the toss. So a toss may only clear its own way, or even get you home sooner. Of equal leaves it takes the first in reading order.
 - The rival tosses when that gains it 5 turns or more. If it isn't ahead, and you're due home at most 20 turns after this one, any gain will do. It plays for the margin, so it may toss when it's one square from home.
 - A line can list parts with commas between them. Each is a `go`, a direction, a `wait` or a `toss`. They're played in order as one command, for `undo` and `back` too, with all the news and then one board, or the result.

@@ -28,6 +28,8 @@ Under the map is a timetable of when each of you is due at each gate. Look for a
 
     printf '%s\n' 'toss 1' '' 'go 28' 'toss 5' 'go 13' 'toss 5' 'go 99' | tmp/main --race 27
 
+Your suggested route stays the same until someone tosses or you steer off it, so you can plan a line from the map. The rival's can change to another that's just as fast.
+
 A line can list moves and tosses with commas between them, and may end with a full stop, so you can paste directions such as `west 2, north 9, west 6.` You see all the news, and then one board. A plain `go` ends at a delivery, and the next part follows. The rest of the line is dropped if the rival tosses, the race ends or the way is barred. If any part is mistyped, or the line reaches a toss that isn't allowed on its turn, none is played. One `undo` takes back the whole line.
 
 ## Learning to beat the rival
@@ -52,6 +54,7 @@ The proofs are about what happens in the race once a command has been read. **Re
 - **Tossing.** You can toss exactly when the race is on, you have a leaf, you aren't on a shut gate, and the square is grass or a gate with no tortoise or leaf on it. It costs one leaf and a turn standing still. The same goes for the rival.
 - **The forecast.** Until another leaf is tossed, a gate is shut on the turns that are forecast, and on no others. This assumes that no burrow is on a gate, which is tested. A gate is picked for announcing only on the first turn of each closure. A toss never changes which gates are shut on that turn, or where a tortoise is on that turn or the next.
 - **Routes.** The suggested route can be driven under the tortoises' current plans, and no mix of driving and waiting gets home sooner. Stops count only in order. The turns on which a courier is due home, and at each square on the way, come from that route. Taking its next move changes neither side's turn home.
+- **Keeping to your route.** While you make its next move and nobody tosses, your suggested route is exactly the rest of the one before. So `go` drives the route that was suggested when it began, for however many turns it plays. At the start, after any toss and after any other move of yours, the route comes from a fresh search.
 - **Equal terms.** The two sides act in turn. They start together with three leaves each, and have the same villages in opposite orders.
 - **The rival.** It tosses exactly when a leaf would gain it 5 turns or more. If it isn't ahead, and you're due home within 20 turns, any gain will do. No other square would leave it further ahead, if both sides then took their fastest routes. When it doesn't toss, it follows its fastest route.
 - **Sequels.** Every allowed toss has a sequel. If you make that toss, the rival does what the sequel says, and your standing is as it says.
@@ -63,7 +66,8 @@ The proofs are about what happens in the race once a command has been read. **Re
 ## What's only tested
 
 - When a tortoise sets off, reaches each leaf and gets home, that it keeps to the grass and gates, and which of equally short ways it takes. These are compared with a turn-by-turn model on the real island.
-- All that's printed. In random races that are under way, the closures in the timetable, in the news of a toss and in the gates' announcements are compared with the turns on which each gate refuses a courier, and the directions are typed and pasted back in. What a line of several parts prints, with its count of turns or the turn of a refused toss, is compared with a model that types one turn at a time. A printed sequel is compared with what the toss then prints, and the hint's lines and advice with a model that really makes every toss. The rest of the map and the news has only examples.
+- All that's printed. In random races that are under way, the closures in the timetable, in the news of a toss and in the gates' announcements are compared with the turns on which each gate refuses a courier, and the directions are typed and pasted back in, and compared from one command to the next. What a line of several parts prints, with its count of turns or the turn of a refused toss, is compared with a model that types one turn at a time. A printed sequel is compared with what the toss then prints, and the hint's lines and advice with a model that really makes every toss. The rest of the map and the news has only examples.
+- Which of equally fast routes a fresh search picks. That has only examples.
 - That the same moves print the same answers after going back, and which questions are answered after the finish.
 - That a hint comes within five seconds. The slowest that's been found takes about one and a half, and a script times another slow one.
 - Which command or parts a line is read as. That includes which lines count as mistyped, and that Enter means `go 1`.

@@ -18,6 +18,13 @@ pub data Courier { stops: List<Place>, position: Position, leaves: Size, turn: S
 
 pub fn Courier.has_finished(self) -> Bool { @position.stops_made >= @stops.size }
 
+fn Courier.fastest_route(self, island: Island, herd: Herd) -> List<Move> {
+  routes.fastest(
+    Course { island, herd, stops: @stops },
+    Departure { position: @position, turn: @turn },
+  )
+}
+
 // On each turn you act, then the rival acts, and then the tortoises move.
 pub type Race {
   pub readonly island: Frozen<Island>,
@@ -25,7 +32,14 @@ pub type Race {
   pub readonly herd: Herd,
   pub readonly you: Courier,
   pub readonly rival: Courier,
+  your_route: List<Move>,  // It's kept, since a new search might pick another that's just as fast.
 }
+  // The route that's kept never goes stale.
+  claim routes.is_fastest(
+    Course { island: @island, herd: @herd, stops: @you.stops },
+    Departure { position: @you.position, turn: @you.turn },
+    @your_route,
+  )
   // Neither side gets two actions in a row.
   claim @rival.turn <= @you.turn <= @rival.turn + 1
   // Both have the same villages, in opposite orders, and never more than three leaves.
@@ -45,13 +59,22 @@ pub type Race {
 pub fn Race.new(take island: Island, take herd: Herd, villages: [Place]) -> Race {
   claim result.you.leaves == 3 and result.rival.leaves == 3
   claim result.you.position == result.rival.position and result.you.turn == result.rival.turn
+  claim result.route(:you) == routes.fastest(result.course(:you), result.departure(:you))
 
   harbour = island.find(:place(:harbour)) else panic("the island has a harbour")
   if herd.is_on(harbour, 1) { panic("tortoises start on the grass") }
   position = Position { square: harbour, stops_made: 0 }
   you = Courier { stops: villages + [:harbour], position, leaves: leaves_each, turn: 1 }
   rival = Courier { ..you, stops: villages.reversed() + [:harbour] }
-  Race { trails: Frozen.of(Trails(island)), island: Frozen.of(island), herd, you, rival }
+  your_route = you.fastest_route(island, herd)
+  Race {
+    trails: Frozen.of(Trails(island)),
+    island: Frozen.of(island),
+    herd,
+    you,
+    rival,
+    your_route,
+  }
 }
 
 pub fn Race.turn(self) -> Size { @rival.turn }
@@ -97,8 +120,10 @@ pub fn Race.route(self, side: Side) -> List<Move> {
     if routes.finishes(@course(side), start, other) { result.size <= other.size }
   }
 
-  courier = @courier(side)
-  routes.fastest(@course(side), Departure { position: courier.position, turn: courier.turn })
+  match side {
+    :you => @your_route
+    :rival => @rival.fastest_route(@island, @herd)
+  }
 }
 
 // The turn on which this side finishes, if it takes its fastest route and no more leaves are
@@ -260,6 +285,21 @@ pub fn Race.act(edit self, action: Action) {
   courier.position = position
   courier.turn += 1
   if action is :toss(_) { courier.leaves -= 1 }
+
+  match action {
+    :move(_) if side is :rival => {}
+    :move(move) if @your_route.first() == move => {
+      spec next = Departure { position, turn: @you.turn }
+      proof routes.the_rest_is_fastest(
+        (old self).course(:you),
+        (old self).departure(:you),
+        @your_route,
+        next,
+      )
+      _ = @your_route.remove(0)
+    }
+    else => @your_route = @you.fastest_route(@island, @herd)
+  }
 }
 
 // Returns the race after an action, or none if it's refused. Claims use this, since they can't call
@@ -270,8 +310,9 @@ pub fn Race.after(self, action: Action) -> Race? {
   race
 }
 
-// The route is worked out afresh on every turn. Whoever takes its first move is still due home on
-// the same turn, and so is the other side. So, turn after turn, both get home when they were told.
+// The rival's route is worked out afresh on every turn. Still, whoever takes their route's first
+// move is due home on the same turn, and so is the other side. So both get home when they were
+// told.
 pub proof fn the_route_keeps_its_promise(race: Race, move: Move, side: Side) {
   require race.route(race.to_act()).first() == move
   claim if race.after(:move(move)) is some(next) and next.route(side) returns _ {

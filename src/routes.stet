@@ -21,6 +21,13 @@ pub spec fn finishes(course: Course, start: Departure, moves: [Move]) -> Bool {
   end_of(course, start, moves) is some(end) and end.stops_made >= course.stops.size
 }
 
+// The route can be driven, and no mix of driving and waiting finishes sooner.
+pub spec fn is_fastest(course: Course, start: Departure, route: [Move]) -> Bool {
+  finishes(course, start, route) and every other: List<Move> {
+    if finishes(course, start, other) { route.size <= other.size }
+  }
+}
+
 // To make a move and then go on from where it ends is to make all of those moves from the start.
 pub proof fn first_move(
   course: Course,
@@ -34,6 +41,21 @@ pub proof fn first_move(
   claim end_of(course, start, [move] + rest) == end_of(course, next, rest)
 
   if rest.size > 0 { first_move(course, start, move, next, rest[..rest.size - 1]) }
+}
+
+// After its first move, the rest of a fastest route is still a fastest route.
+pub proof fn the_rest_is_fastest(course: Course, start: Departure, route: [Move], next: Departure) {
+  require is_fastest(course, start, route), route.size > 0
+  require course.after_move(start.position, start.turn, route[0]) == next.position
+  require next.turn == start.turn + 1
+  claim finishes(course, next, route[1..])
+  claim every other: List<Move> {
+    if finishes(course, next, other) { route.size - 1 <= other.size }
+  } by {
+    first_move(course, start, route[0], next, other)
+  }
+
+  first_move(course, start, route[0], next, route[1..])
 }
 
 // The positions that may have an exit left to try, each with the moves that end there.

@@ -507,8 +507,8 @@ test "pressing Enter makes each stop on the printed turn" (number: Int) {
   expect_stops_as_printed(settled_game(number), :press_enter)
 }
 
-test "the printed turns hold when the suggestion changes to an equally fast route" {
-  // In each of these, it turns back after a few squares to wait at another gate.
+test "the printed turns hold when there's another route that's just as fast" {
+  // In each of these, a new search would turn back after a few squares to wait at another gate.
   expect_stops_as_printed(settled_game(each(349, 472)), :press_enter)
 }
 
@@ -546,6 +546,15 @@ test "typing the route's own moves keeps it, and so does going back" {
   screen = game.reply("north 3")
   directions = "To the Orchard by turn 42: west 2, north 4, {on_to_the_orchard}"
   expect shown_route(screen) == ("- 26,58 16 31,53 - 73 39,45 - 78", directions)
+  expect screen[4..11] == [
+    " 2 ~~~ .  . [L]───────1────────┐  . ~~~ .  . RIV══════[M] .  . ~~~",
+    " 3 ~~~(C) .  │  .  .  .  .  .  │  .  .  .  .  ║  .  .  ║  .  . ~~~",
+    " 4  .  .  .  │  .  .  .  .  .  ╠════════2═════╣  .  .  ║  .  .  .",
+    " 5  .  ┌─────┘  .  .  .  .  .  ║  .  .  .  .  │  .  .  3  .  .  .",
+    " 6  .  │  .  .  .  .  .  .  .  4  .  .  .  .  │  .  .  ╚════YOU .",
+    " 7  .  5  .  .  .  .  ╔════════╣  . ~~~~~~ .  6  .  .  .  .  │  .",
+    " 8  .  │  .  .  .  .  ║  .  .  │  . ~~~~~~ .  │  .  .  .  .  │  .",
+  ]
   expect game.reply("route")[..4] == [
     "You:",
     directions,

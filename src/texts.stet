@@ -52,8 +52,9 @@ pub fn rules() -> Text {
     may enter a shut gate or stay on one, not even whoever tossed the leaf.
 
     Routes. The suggested route is the earliest way home under the tortoises'
-    present plans, and waits where that's quickest. The rival drives its own such
-    route, and tosses the leaf that puts it furthest ahead of you. It can also
-    divert your tortoise, so a lure with a short walk is harder to spoil.
+    present plans, and waits where that's quickest. It stays the same until someone
+    tosses or you steer off it. The rival drives a fastest route of its own, and
+    tosses the leaf that puts it furthest ahead of you. It can also divert your
+    tortoise, so a lure with a short walk is harder to spoil.
     """
 }

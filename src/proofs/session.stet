@@ -78,6 +78,14 @@ pub proof fn go_drives_the_route_shown(start: Race, limit: commands.Turns?, turn
       and (now.rival.leaves != start.rival.leaves or now.route(:you) == shown[turns..])
   }
 
+  // Those turns leave the course as it was, too.
+  claim if after_turns(start, :follow_route(limit), turns) is some(now) {
+    now.to_act() == :you
+      and now.turn() == start.turn() + turns
+      and (now.rival.leaves != start.rival.leaves
+        or identical(now.course(:you), start.course(:you)))
+  }
+
   if turns > 0 { go_drives_the_route_shown(start, limit, turns - 1) }
 }
 
