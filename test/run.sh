@@ -39,6 +39,13 @@ parts() { yes 'wait 9223372036854775807,' | head -n 1000000 | tr -d '\n'; }
 { parts; echo hint; echo undo; parts; echo go.; echo undo; } | "$PROGRAM" --race 27 > long
 [ "$(grep -cxF -e 'Only moves and tosses can share a line.' -e "There's nothing to undo." -e 'Back to turn 1.' long)" = 3 ]
 
+# A refused toss costs nothing, though most of a race comes before it and a million parts after.
+{ printf 'go 70, toss A1,'; parts; echo go.; echo undo; } | "$PROGRAM" --race 5 > refused
+sed '1,/^Your move/d' refused | grep -v '^Your move' > first
+printf '%s\n' 'The toss on turn 71 would be refused, so nothing is played.' \
+  'A leaf has to land on the grass or on a gate.' "There's nothing to undo." > second
+cmp first second
+
 # Bytes that aren't text, and a line of 10 MB, are only mistakes.
 { printf '\377\033[2J\n'; head -c 10000000 /dev/zero | tr '\0' x; printf '\r\nquit\r\n'; } | "$PROGRAM" > junk
 [ "$(grep -c "I don't know that command" junk)" = 2 ]
