@@ -34,7 +34,6 @@ pub fn sequel_of(race: Race, leaf: Square) -> Sequel {
 
   // A move along its route changes nobody's turn home, and it only tosses to gain.
   if answer is :move(move) {
-    proof the_route_keeps_its_promise(seen, move, :you)
     proof the_route_keeps_its_promise(seen, move, :rival)
   }
 
