@@ -60,7 +60,7 @@ The proofs are about what happens in the race once a command has been read. **Re
 - **Sequels.** Every allowed toss has a sequel. If you make that toss, the rival does what the sequel says, and your standing is as it says.
 - **Hints.** The list has each tortoise's best allowed toss, if its sequel betters your standing, and nothing else. The best comes first, and no allowed toss beats it. A toss is judged worth a leaf by the rival's rule above, with the sides swapped. That the advice then names the first toss is only tested.
 - **Going back.** `back` goes to the start of any turn that's been played and not taken back, and refuses any other. `undo` takes back the last command that played any turns, all of it, however many parts it had. Both restore the whole race as it was, and forget only what came after.
-- **What a command costs.** A question, a mistyped line, or a refused line changes neither the race nor what `undo` takes back. A line is refused exactly when its first action isn't allowed, or it reaches a toss that isn't allowed on its own turn. After the finish, only going back changes the race. Any other line is played, for no more turns than you asked for, and only a toss costs you a leaf.
+- **What a command costs.** A question, a mistyped line, or a refused line changes neither the race nor what `undo` takes back. While the race is on, a line of moves and tosses is refused exactly when its first action isn't allowed, or it reaches a toss that isn't allowed on its own turn. Otherwise it's played, for no more turns than you asked for, and only a toss costs you a leaf. After the finish, only going back changes the race.
 - **Lines of several turns.** The parts are played in order, and each turn plays the move or toss that its part names. For `go`, that's the route's next move. A part ends at its count, and a plain `go` ends at either courier's next stop. The rest of the line is dropped exactly when the rival tosses, the race ends or your next drive or wait is barred. A line that's played to its end leaves the race just as its parts would, typed one at a time.
 
 ## What's only tested
