@@ -51,6 +51,7 @@ test "quitting, or the end of input, ends the game" with scenarios {
 
 test "a bad option is refused" with scenarios {
   with_game(() => {
-    expect run_command("--race x") is CommandResult { exit_code: 2, stdout: "", .. }
+    run = run_command("--race x")
+    expect run is CommandResult { exit_code: 2, stdout: "", .. } and run.stderr.contains("integer")
   })
 }

@@ -45,6 +45,35 @@ test "help lists the commands for coaching and going back" {
   expect game.reply("help")[0].lines().any(line => line.starts_with("{name} "))
 }
 
+test "map gives the key, and then the board again" {
+  var game = Session(setup.numbered_race(1))
+  screen = game.reply("go 3")
+  key = """
+    YOU RIV  couriers (Y+R together)    [M]  a stop        ═══  your suggested route
+    (A)      a tortoise                  *   a leaf         a   its way to a leaf
+    ─3─      an open gate               #3#  a shut gate    .   grass
+    """
+  expect game.reply("map") == [Text(key)] + screen
+}
+
+test "each mistyped line is told what's wrong with it, and leaves nothing to undo" {
+  var game = Session(setup.numbered_race(5))
+  for line in ["fly", "hint.", ".", "go, fly"] {
+    expect game.reply(line) == ["I don't know that command. Type help for the list."]
+  }
+
+  for line in ["go 0", "e x", "w, go 0"] {
+    expect game.reply(line) == ["Give a number of turns, as in go 3, e 2 or wait 4."]
+  }
+
+  for line in ["toss", "toss 10", "try a0", "go, toss"] {
+    expect game.reply(line) == ["Name a gate or a square, as in toss 3 or try F7."]
+  }
+
+  expect game.reply("back x") == ["Give a turn that has been played, as in back 12."]
+  expect game.reply("undo") == ["There's nothing to undo."]
+}
+
 test "a long drive stops where the road does" {
   var game = small_game()
   expect game.reply("e 20").has("You stop after 7 turns. There's no road that way.")
@@ -156,6 +185,59 @@ test "a sequel in which the rival gets home has the result's margin" {
   _ = game.reply("go 13")
   expect game.reply("try a2").last() == "  Then the rival doesn't toss, and you're 1 turn behind."
   expect game.reply("toss a2").last() == "The rival wins by 1 turn. The tortoises had a lovely day."
+}
+
+test "plain try compares a leaf on each gate that's free" {
+  var game = Session(setup.numbered_race(11))
+  expect game.reply("try").join("\n") == """
+    Leaf on  Tortoise  Shut on turns  You            Rival
+    gate 1   Agatha    16-26          1 turn later   no change
+    gate 2   Basil     19-29          5 turns later  8 turns later
+    gate 3   Clover    16-26          1 turn later   no change
+    gate 4   Agatha    13-23          1 turn later   no change
+    gate 5   Agatha    16-26          1 turn later   no change
+    gate 6   Clover    13-23          5 turns later  no change
+    gate 7   Agatha    13-23          1 turn later   no change
+    gate 8   Clover    13-23          5 turns later  no change
+    gate 9   Clover    28-38          1 turn later   no change
+    """
+
+  _ = game.reply("toss 1")
+  expect game.reply("try").join("\n") == """
+    Leaf on  Tortoise  Shut on turns    You             Rival
+    gate 2   Basil     20-30            1 turn later    8 turns later
+    gate 3   Clover    17-27            5 turns sooner  no change
+    gate 4   Agatha    44-54            no change       no change
+    gate 5   Agatha    53-63            no change       no change
+    gate 6   Clover    14-24 and 70-73  1 turn sooner   no change
+    gate 7   Agatha    50-60            no change       no change
+    gate 8   Clover    14-24            1 turn sooner   no change
+    gate 9   Clover    47-57            3 turns sooner  no change
+    """
+}
+
+test "a preview and its toss both tell of a closure that's called off" {
+  var game = typed_in(Session(setup.numbered_race(11)), ["toss 1"])
+  effects: List<Text> = [
+    "  Clover turns aside for it, and reaches it on turn 18.",
+    "  Gate 6 is shut on turns 33-36 and 82-85.",
+    "  Gate 8 stays open after all.",
+    "  Gate 9 is shut on turns 48-51 and 67-70.",
+    "  You get home: 5 turns sooner. The rival: no change.",
+  ]
+  expect game.reply("try P5")
+    == ["If you toss a leaf to P5 now:"]
+      + effects
+      + ["  Then the rival doesn't toss, and you're 1 turn behind."]
+  expect game.reply("toss P5")[..8]
+    == ["Turn 2: You tossed a leaf to P5."] + effects + ["", "Turn 3"]
+}
+
+test "with no leaves, a preview is refused as a toss is" {
+  var game = typed_in(Session(setup.numbered_race(7)), ["toss G3", "toss N5", "toss 9"])
+  for line in ["try", "try 1", "toss 1"] {
+    expect game.reply(line) == ["You have no lettuce left."]
+  }
 }
 
 // What's printed on going back to the turn that this game is at.
@@ -272,6 +354,16 @@ test "a shut gate stops a line too, and the toss that's dropped isn't judged" {
   expect game.reply(line).ends_with([stop] + view(game.race))
   expect game.race.turn() == 6
   expect game.reply("undo") == back_to(small_game()) and game == small_game()
+}
+
+test "a shut gate ahead refuses a line's first turn, stops a later one, and can be waited out" {
+  start = typed_in(Session(setup.numbered_race(3)), ["go 99", "go 99"])
+  var game = copy start
+  reason = "Tortoises have right of way: gate 3 opens on turn 26."
+  expect game.reply("s") == [reason]
+  expect game.reply("wait, s 2, toss 1")[..3] == ["You stop after 1 turn. {reason}", "", "Turn 24"]
+  expect game.reply("undo") == back_to(start)
+  expect game.reply("wait 3, s 2")[..2] == ["", "Turn 28"]
 }
 
 // The line gets just the toss's turn and the reason, and leaves the whole game as it was.
@@ -433,6 +525,26 @@ test "the last turn of a race can be played again" {
   expect game.prompt() == texts.prompt
   expect game.reply("wait").last() == "The rival wins by 1 turn. The tortoises had a lovely day."
   expect game.prompt() == texts.prompt_after_finish
+}
+
+test "a race that's lost is lost the same way after going back" {
+  var game = typed_in(Session(setup.numbered_race(9)), ["go 99"])
+  last_toss = game.reply("go 99")
+  expect game.reply("go 99") == [
+    "Turn 62: The rival delivered a parcel to the Fort.",
+    "Turn 63: You delivered a parcel to the Mill.",
+    "Turn 67: Gate 6 clangs shut for Clover.",
+    "Turn 72: The rival got home to the Harbour.",
+    "",
+    "The rival wins by 10 turns. The tortoises had a lovely day.",
+  ]
+  for line in ["map", "route"] { expect game.reply(line) == ["The race is over."] }
+  expect game.reply("fly") == ["I don't know that command. Type help for the list."]
+  expect game.reply("back 999") == ["Give a turn that has been played, as in back 12."]
+  expect game.reply("back 52")[..3] == ["Back to turn 52.", "", "Turn 52"]
+
+  again = game.reply("go 99")
+  expect again[0] == "Turn 52: The rival tossed a leaf to gate 6." and last_toss.ends_with(again)
 }
 
 // The rival has spent its leaves, so the tortoises' plans will hold for the rest of the game.
