@@ -1,4 +1,4 @@
-// Puts the state of a race into words: the standings, the forecast and the suggested route.
+// Puts the state of a race into words: the couriers' progress, the forecast and your route.
 import unicode
 import ./driving { Move }
 import ./island { Gate, Island, Square }
@@ -27,7 +27,8 @@ pub fn turns(closure: Closure) -> Text {
   if closure.first == closure.last { "{closure.first}" } else { "{closure.first}-{closure.last}" }
 }
 
-fn standing(race: Race, side: Side) -> List<Text> {
+// One row of the table under the map.
+fn courier_row(race: Race, side: Side) -> List<Text> {
   courier = race.courier(side)
   stops_left = courier.stops[courier.position.stops_made..]
   [
@@ -115,7 +116,7 @@ pub fn full_route(race: Race, side: Side) -> List<Text> {
 pub fn show(race: Race) -> List<Text> {
   var lines = map.draw(race)
   lines.push("")
-  lines.append(lined_up(Side.all.map(side => standing(race, side))))
+  lines.append(lined_up(Side.all.map(side => courier_row(race, side))))
   lines.push("")
   lines.append(timetable(race))
   lines.push("")

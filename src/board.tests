@@ -1,7 +1,7 @@
 import ./helpers { at, barred_turns, herd_at, race_under_way, read_turns }
 import ./tortoises { Herd }
 
-test "the board gives the standings, each closure and a route that waits" {
+test "the board gives the couriers' progress, each closure and a route that waits" {
   var race = Race(Island("H++1+M\n......"), Herd([Tortoise("Agatha", at("D2"))]), [:mill])
   race.act(:toss(at("D1")))
   race.act(:move(:drive(:east)))
@@ -68,7 +68,7 @@ test "a gate refuses a courier on just the turns that are printed" (number: Int)
   for gate in race.island.gates() {
     barred = barred_turns(race, gate)
     expect printed_turns(screen, "Shut", gate) == barred
-    is_covered = race.herd.is_on(gate.square, race.turn())
+    is_covered = race.herd.has_tortoise_on(gate.square, race.turn())
       or Side.all.any(side => race.courier(side).position.square == gate.square)
     expect map_text.contains("#{gate.number}#") == (barred.has(race.turn()) and not is_covered)
   }

@@ -106,7 +106,7 @@ pub fn read_turns(text: Str, separator: Str) -> List<Int> {
 
 pub fn printed_arrival(screen: [Text], title: Str) -> Int {
   line = screen.first_where(line => line.starts_with(title) and line.contains("home on turn"))
-  line?.words().last()?.to_int() else panic("the standings are printed")
+  line?.words().last()?.to_int() else panic("each courier's turn home is printed")
 }
 
 pub fn printed_standing(screen: [Text]) -> Int {

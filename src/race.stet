@@ -62,7 +62,7 @@ pub fn Race.new(take island: Island, take herd: Herd, villages: [Place]) -> Race
   claim result.route(:you) == routes.fastest(result.course(:you), result.departure(:you))
 
   harbour = island.find(:place(:harbour)) else panic("the island has a harbour")
-  if herd.is_on(harbour, 1) { panic("tortoises start on the grass") }
+  if herd.has_tortoise_on(harbour, 1) { panic("tortoises start on the grass") }
   position = Position { square: harbour, stops_made: 0 }
   you = Courier { stops: villages + [:harbour], position, leaves: leaves_each, turn: 1 }
   rival = Courier { ..you, stops: villages.reversed() + [:harbour] }
@@ -213,7 +213,7 @@ pub fn Race.taker(self, leaf: Square) -> Size { @herd.nearest(@trails, leaf, @tu
 fn Race.toss_refusal(self, leaf: Square) -> Refusal? {
   if @courier(@to_act()).leaves == 0 { return :no_leaves }
   if not @trails.has(leaf) { return :out_of_reach }
-  if @herd.is_on(leaf, @turn()) { return :tortoise_there }
+  if @herd.has_tortoise_on(leaf, @turn()) { return :tortoise_there }
   if @herd.has_leaf_on(leaf, @turn()) { return :leaf_there }
   none
 }
@@ -302,8 +302,8 @@ pub fn Race.act(edit self, action: Action) {
   }
 }
 
-// Returns the race after an action, or none if it's refused. Claims use this, since they can't call
-// `act` themselves.
+// Returns the race as it would be after an action, or none if that's refused. It's `act` on a copy,
+// for code that looks ahead and for claims, which can't edit a race.
 pub fn Race.after(self, action: Action) -> Race? {
   var race = copy self
   race.act(action) catch _ { return none }

@@ -28,7 +28,7 @@ pub type Session { race: Race, past: List<Checkpoint> = [], pub readonly has_qui
   // The race was on at each, and one turn's play led from it to the next.
   claim every index, checkpoint in @past {
     checkpoint.race.outcome() is none
-      and leads_to(
+      and is_a_turn_later(
         checkpoint.race,
         if index + 1 < @past.size { @past[index + 1].race } else { @race },
       )
@@ -67,7 +67,7 @@ spec fn is_one_turn(before: Race, yours: Action, after: Race) -> Bool {
     and identical(after, answered)
 }
 
-spec fn leads_to(before: Race, after: Race) -> Bool {
+spec fn is_a_turn_later(before: Race, after: Race) -> Bool {
   any yours: Action { is_one_turn(before, yours, after) }
 }
 

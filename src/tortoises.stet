@@ -179,7 +179,7 @@ pub spec fn Herd.lured(self, trails: Trails, leaf: Square, turn: Size) -> Herd {
   herd
 }
 
-pub fn Herd.is_on(self, square: Square, turn: Int) -> Bool {
+pub fn Herd.has_tortoise_on(self, square: Square, turn: Int) -> Bool {
   @tortoises.any(tortoise => tortoise.square_on(turn) == square)
 }
 
@@ -197,7 +197,7 @@ pub spec fn Herd.is_shut(self, gate: Square, turn: Int) -> Bool {
 pub fn Herd.shuts(self, gate: Square, turn: Size) -> Bool {
   claim result == @is_shut(gate, turn)
 
-  @is_on(gate, turn) or @is_on(gate, turn + 1)
+  @has_tortoise_on(gate, turn) or @has_tortoise_on(gate, turn + 1)
 }
 
 // Returns the tortoise that a gate shuts for on this turn, if the gate was open on the one before.
@@ -205,7 +205,7 @@ pub fn Herd.shuts_for(self, gate: Square, turn: Size) -> read Tortoise? {
   claim (result is not none) == (@is_shut(gate, turn) and not @is_shut(gate, turn - 1))
   claim if result is some(tortoise) { tortoise.is_on(gate, turn + 1) }
 
-  if @is_on(gate, turn - 1) or @is_on(gate, turn) { return none }
+  if @has_tortoise_on(gate, turn - 1) or @has_tortoise_on(gate, turn) { return none }
   @tortoises.first_where(tortoise => tortoise.square_on(turn + 1) == gate)
 }
 

@@ -15,7 +15,7 @@ pub spec fn are_neighbours(a: Square, b: Square) -> Bool {
 // Holds the steps between every two squares that a tortoise can walk between.
 pub type Trails { steps_to: Map<Square, Map<Square, Size>> }
   claim every goal, steps in @steps_to {
-    leads_to(steps, goal) and has_no_short_cut(@steps_to, steps)
+    counts_down_to(steps, goal) and has_no_short_cut(@steps_to, steps)
   }
 
 // A walk goes a square at a time, and only where a tortoise can stand. It leaves out `from`.
@@ -67,7 +67,7 @@ fn steps_from_everywhere(island: Island, goal: Square) -> Map<Square, Size> {
   steps[goal] = 0
   queue.push_back(goal)
   while queue.pop_front() is some(square) {
-    invariant leads_to(steps, goal)
+    invariant counts_down_to(steps, goal)
     invariant every reached, _ in steps { is_open_ground(island, reached) }
     invariant every reached, count in steps {
       queue.items().has(reached) or is_explored(island, steps, reached, count)

@@ -2,7 +2,7 @@
 part of trails
 
 // Each square but the goal has a neighbour that's a step nearer.
-spec fn leads_to(steps: Map<Square, Size>, goal: Square) -> Bool {
+spec fn counts_down_to(steps: Map<Square, Size>, goal: Square) -> Bool {
   steps.get(goal) == 0 and every square, count in steps {
     square == goal or any next, less in steps { are_neighbours(square, next) and less + 1 == count }
   }
@@ -18,7 +18,7 @@ spec fn is_explored(island: Island, steps: Map<Square, Size>, square: Square, co
 }
 
 spec fn are_distances(island: Island, steps: Map<Square, Size>, goal: Square) -> Bool {
-  leads_to(steps, goal) and every square, count in steps {
+  counts_down_to(steps, goal) and every square, count in steps {
     is_open_ground(island, square) and is_explored(island, steps, square, count)
   }
 }
