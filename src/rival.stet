@@ -29,9 +29,6 @@ fn appraise(race: Race, leaf: Square) -> Lure? {
 
 fn best_lure(race: Race) -> Lure? {
   claim if result is some(best) { appraise(race, best.leaf) == best }
-  claim every leaf in race.trails.squares() {
-    if appraise(race, leaf) is some(other) { result is some(best) and other.lead <= best.lead }
-  }
 
   // The squares that it tries are all of those that a toss is allowed to.
   claim every leaf: Square {

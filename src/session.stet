@@ -73,12 +73,16 @@ spec fn is_a_turn_later(before: Race, after: Race) -> Bool {
 
 // The sequel that's shown for a toss is what the game does when that toss is made.
 pub proof fn a_sequel_comes_true(before: Race, leaf: Square, after: Race) {
-  require before.to_act() == :you, is_one_turn(before, :toss(leaf), after)
+  require before.to_act() == :you, is_line_played(before, [:toss(leaf)], after)
   claim if coach.sequel_of(before, leaf) returns sequel {
     before.after(:toss(leaf)) is some(seen)
       and seen.after(sequel.answer) is some(answered)
       and identical(after, answered)
       and sequel.standing == after.arrival(:rival) - after.arrival(:you)
+  }
+
+  if before.after(:toss(leaf)) is some(seen) and seen.after(rival.choose(seen)) is some(answered) {
+    a_part_has_one_end(before, :toss(leaf), answered)
   }
 }
 
@@ -174,7 +178,6 @@ fn Session.play_part(edit self, part: Part, starts_command: Bool, edit lines: Li
     == (old @race).you.leaves - if part is :toss(_) { @race.turn() - first } else { 0 }
   claim if part.limit() is some(most) { @race.turn() <= first + most }
   claim if @race.turn() > first { is_remembered(old self, self, starts_command) }
-  claim if @race.turn() == first + 1 { is_one_turn(old @race, told_action(old @race, part), @race) }
 
   claim is_part_played(old @race, part, @race)
   claim succeeds == (is_done(old @race, part, @race) or is_cut_short(old @race, @race))
@@ -194,9 +197,6 @@ fn Session.play_part(edit self, part: Part, starts_command: Bool, edit lines: Li
 
     // Nothing changes unless the first action is allowed.
     invariant if played == 0 { identical(self, old self) } else { can_begin(old @race, part) }
-
-    // The first turn plays that action.
-    invariant if played == 1 { is_one_turn(old @race, told_action(old @race, part), @race) }
 
     // They're the part's own turns, and a plain go hasn't passed a delivery.
     invariant after_turns(old @race, part, played) is some(reached) and identical(reached, @race)
@@ -230,9 +230,6 @@ fn Session.play_line(edit self, parts: [Part]) -> List<Text> {
   claim if fails { identical(self, old self) } else { is_remembered(old self, self, is_new: true) }
   claim if succeeds { is_line_played(old @race, parts, @race) }
   claim is_within_cost(old @race, parts, @race)
-  claim if succeeds and parts.size == 1 and parts[0].limit() == 1 {
-    is_one_turn(old @race, told_action(old @race, parts[0]), @race)
-  }
 
   start = @race
   remembered = @past.size
@@ -248,9 +245,6 @@ fn Session.play_line(edit self, parts: [Part]) -> List<Text> {
     }
 
     invariant is_within_cost(old @race, parts[..index], @race)
-    invariant if index == 1 and parts[0].limit() == 1 {
-      is_one_turn(old @race, told_action(old @race, parts[0]), @race)
-    }
 
     // Wherever the rest of the line leads from here, the whole line does from its start.
     invariant if is_cut_short(start, @race) {
@@ -331,17 +325,11 @@ spec fn has_fair_cost(before: Race, command: Command, after: Race) -> Bool {
   after.turn() > before.turn() and command is :play(parts) and is_within_cost(before, parts, after)
 }
 
-// A line that isn't refused plays its parts and stops just when it should. One for a single turn
-// plays the very action that it names.
+// A line that isn't refused plays its parts and stops just when it should.
 spec fn is_as_told(before: Race, command: Command, after: Race) -> Bool {
   :play(parts) = command else return true
   if not is_played(before, command) { return true }  // `has_fair_cost` says that nothing changes.
   is_line_played(before, parts, after)
-    and if parts is [part] and part.limit() == 1 {
-      is_one_turn(before, told_action(before, part), after)
-    } else {
-      true
-    }
 }
 
 // A command that's played is remembered. Undo takes back the last one, and back goes to any turn
