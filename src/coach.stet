@@ -2,12 +2,10 @@
 import ./island { Square }
 import ./race { Action, Race, the_route_keeps_its_promise }
 import ./rival
-
-// How many turns before the rival you're due home. It's negative if you're behind.
-pub fn standing(race: Race) -> Int { race.arrival(:rival) - race.arrival(:you) }
+import ./thrift
 
 // What follows if you toss this leaf: which tortoise takes it, what the rival does, and your
-// standing and turn home afterwards.
+// standing and turn home afterwards. Your standing is your lead.
 pub data Sequel { leaf: Square, taker: Size, answer: Action, standing: Int, home: Int }
 
 // Fails as the toss would, if it isn't allowed.
@@ -25,7 +23,7 @@ pub fn sequel_of(race: Race, leaf: Square) -> Sequel {
   }
 
   // The rival's answer never helps you.
-  claim if succeeds and race.after(:toss(leaf)) is some(seen) { result.standing <= standing(seen) }
+  claim if succeeds and race.after(:toss(leaf)) is some(seen) { result.standing <= seen.lead(:you) }
 
   var after = copy race
   after.act(:toss(leaf))
@@ -41,7 +39,7 @@ pub fn sequel_of(race: Race, leaf: Square) -> Sequel {
     leaf,
     taker: race.taker(leaf),
     answer,
-    standing: standing(after),
+    standing: after.lead(:you),
     home: after.arrival(:you),
   }
 }
@@ -59,15 +57,15 @@ spec fn is_gain(race: Race, gain: Sequel) -> Bool {
 fn gainful_sequel(race: Race, leaf: Square) -> Sequel? {
   proved require race.to_act() == :you
   claim if result is some(gain) { gain.leaf == leaf and is_gain(race, gain) }
-  claim if sequel_of(race, leaf) returns sequel and sequel.standing > standing(race) {
+  claim if sequel_of(race, leaf) returns sequel and sequel.standing > race.lead(:you) {
     result == sequel
   }
 
   // The rival's answer never helps you, and finding it means trying every square. So that's only
   // done for a toss that would gain if it went unanswered.
-  now = standing(race)
+  now = race.lead(:you)
   seen = try race.after(:toss(leaf))
-  if standing(seen) <= now { return none }
+  if seen.lead(:you) <= now { return none }
   sequel = sequel_of(race, leaf) catch _ { panic("the toss was just allowed") }
   if sequel.standing > now { sequel } else { none }
 }
@@ -76,14 +74,16 @@ fn all_gains(race: Race) -> List<Sequel> {
   proved require race.to_act() == :you
   claim every gain in result { is_gain(race, gain) }
   claim every leaf: Square {
-    if sequel_of(race, leaf) returns other and other.standing > standing(race) { result.has(other) }
+    if sequel_of(race, leaf) returns other and other.standing > race.lead(:you) {
+      result.has(other)
+    }
   }
 
   squares = race.trails.squares()
   var gains = List<Sequel>()
   for index, leaf in squares {
     invariant every tried in squares[..index] {
-      if sequel_of(race, tried) returns other and other.standing > standing(race) {
+      if sequel_of(race, tried) returns other and other.standing > race.lead(:you) {
         gains.has(other)
       }
     }
@@ -146,7 +146,7 @@ pub fn best_tosses(race: Race) -> List<Sequel> {
   claim is_in_order(result)
   claim every listed in result { is_gain(race, listed) }
   claim every leaf: Square {
-    if sequel_of(race, leaf) returns other and other.standing > standing(race) {
+    if sequel_of(race, leaf) returns other and other.standing > race.lead(:you) {
       is_matched(other, result)
     }
   }
@@ -154,14 +154,14 @@ pub fn best_tosses(race: Race) -> List<Sequel> {
   // If none is listed, none betters your standing.
   claim every leaf: Square {
     if sequel_of(race, leaf) returns other and result.is_empty() {
-      other.standing <= standing(race)
+      other.standing <= race.lead(:you)
     }
   }
 
   // No allowed toss beats the first.
   claim every leaf: Square {
     if sequel_of(race, leaf) returns other
-        and standing(race) returns _
+        and race.lead(:you) returns _
         and result.first() is some(first) {
       not is_better(other, first)
     }
@@ -180,5 +180,5 @@ pub fn is_advised(race: Race, sequel: Sequel) -> Bool {
   spec enough = if its <= yours and its <= race.you.turn + 20 { 1 } else { 5 }
   claim result == (sequel.standing >= its - yours + enough)
 
-  rival.is_worth_a_leaf(standing(race), sequel.standing, race.arrival(:rival) - race.turn())
+  thrift.is_worth_a_leaf(race, :you, sequel.standing)
 }

@@ -67,7 +67,7 @@ pub fn hint(race: Race) -> List<Text> {
   proved require race.to_act() == :you
 
   tosses = coach.best_tosses(race)
-  var lines: List<Text> = ["You're {of_standing(coach.standing(race))}."]
+  var lines: List<Text> = ["You're {of_standing(race.lead(:you))}."]
   for sequel in tosses {
     tortoise = race.herd.tortoises[sequel.taker]
     lines.push("{toss_command(race, sequel.leaf)} ({tortoise.name}): {of_sequel(race, sequel)}")
@@ -126,11 +126,13 @@ pub fn of_gates(race: Race) -> List<Text> {
 }
 
 pub fn of_outcome(race: Race) -> Text? {
-  margin = (race.arrival(:you) - race.arrival(:rival)).abs().with_noun("turn", "turns")
-  match try race.outcome() {
-    :won(:you) => "You win by {margin}! The tortoises are unimpressed."
-    :won(:rival) => "The rival wins by {margin}. The tortoises had a lovely day."
-    :dead_heat => "A dead heat! The tortoises are declared the winners."
+  :won(winner) =
+    try race.outcome() else return "A dead heat! The tortoises are declared the winners."
+
+  margin = race.lead(winner).with_noun("turn", "turns")
+  match winner {
+    :you => "You win by {margin}! The tortoises are unimpressed."
+    :rival => "The rival wins by {margin}. The tortoises had a lovely day."
   }
 }
 

@@ -11,6 +11,11 @@ pub type Side = you | rival
 pub type Action = move(Move) | toss(Square)
 pub type Outcome = won(Side) | dead_heat
 
+pub table opponent(side: Side) -> Side {
+  :you   => :rival
+  :rival => :you
+}
+
 pub type Refusal = race_is_over | no_leaves | out_of_reach | tortoise_there | leaf_there
 
 // `turn` is the one on which it acts next.
@@ -138,6 +143,10 @@ pub fn Race.arrival(self, side: Side) -> Int {
 
   @courier(side).turn + @route(side).size - 1
 }
+
+// How many turns before its opponent this side is due home. It's negative if the side is behind.
+// Your lead is what the game calls your standing.
+pub fn Race.lead(self, side: Side) -> Int { @arrival(opponent(side)) - @arrival(side) }
 
 // Where a move on the fastest route ends.
 pub data Waypoint { turn: Size, move: Move, position: Position, is_stop: Bool }

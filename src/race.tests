@@ -37,6 +37,7 @@ test "the rival wins by finishing first" {
   var race = small_race()
   play(edit race, List.filled(4, (wait, east)) + List.filled(4, (wait, west)))
   expect race.outcome() == :won(:rival)
+  expect race.lead(:rival) == 8 and race.lead(:you) == -8
 }
 
 test "a toss takes a turn and a leaf, and can catch its own author" {

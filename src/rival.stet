@@ -1,14 +1,10 @@
 // The computer's play. It sees only what the player can see, and acts through the same rules.
 import ./island { Square }
 import ./race { Action, Race }
-
-const worthwhile_gain = 5  // in turns
-const home_stretch = 20    // With this many turns left, it's too late to save a leaf for better.
+import ./thrift
 
 // `lead` is how many turns before you the rival would then finish.
 data Lure { leaf: Square, lead: Int }
-
-fn lead(race: Race) -> Int { race.arrival(:you) - race.arrival(:rival) }
 
 spec fn lead_after_toss(race: Race, leaf: Square) -> Int {
   after = race.after(:toss(leaf)) else race
@@ -24,7 +20,7 @@ fn appraise(race: Race, leaf: Square) -> Lure? {
 
   var after = copy race
   after.act(:toss(leaf)) catch _ { return none }
-  Lure { leaf, lead: lead(after) }
+  Lure { leaf, lead: after.lead(:rival) }
 }
 
 fn best_lure(race: Race) -> Lure? {
@@ -38,12 +34,6 @@ fn best_lure(race: Race) -> Lure? {
   }
 
   race.trails.squares().filter_map(leaf => appraise(race, leaf)).max_by(lure => lure.lead)
-}
-
-// Leaves are few, so it holds out for a large gain until the race is nearly over.
-pub fn is_worth_a_leaf(lead_now: Int, lead_after: Int, turns_left: Int) -> Bool {
-  gain = lead_after - lead_now
-  gain >= worthwhile_gain or (gain > 0 and lead_now <= 0 and turns_left <= home_stretch)
 }
 
 pub fn choose(race: Race) -> Action {
@@ -74,8 +64,7 @@ pub fn choose(race: Race) -> Action {
       and race.route(:rival).first() == move
   }
 
-  turns_left = min(race.arrival(:you), race.arrival(:rival)) - race.turn()
-  if best_lure(race) is some(lure) and is_worth_a_leaf(lead(race), lure.lead, turns_left) {
+  if best_lure(race) is some(lure) and thrift.is_worth_a_leaf(race, :rival, lure.lead) {
     return :toss(lure.leaf)
   }
 

@@ -21,12 +21,6 @@ test "it keeps its leaves when a lure would catch it too" {
   expect choose(race) == :move(:drive(:east))
 }
 
-test "it saves a leaf for a large gain, unless it isn't winning near the end" {
-  expect is_worth_a_leaf(0, 5, 60) and not is_worth_a_leaf(0, 4, 60)
-  expect is_worth_a_leaf(0, 1, 20) and not is_worth_a_leaf(0, 1, 21)
-  expect not is_worth_a_leaf(1, 2, 20) and not is_worth_a_leaf(-3, -3, 20)
-}
-
 test "the last 20 turns are counted from now, however late the race is" {
   // Shutting the gate gains only 3 turns, since there's a short way round it.
   var race = Race(Island("........\nF1H++++M\n+++~~~~~"), herd_at(["D1"]), [:mill, :fort])
