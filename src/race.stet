@@ -23,11 +23,14 @@ pub data Courier { stops: List<Place>, position: Position, leaves: Size, turn: S
 
 pub fn Courier.has_finished(self) -> Bool { @position.stops_made >= @stops.size }
 
+fn Courier.course(self, island: Island, herd: Herd) -> Course {
+  Course { island, herd, stops: @stops }
+}
+
+fn Courier.whereabouts(self) -> Departure { Departure { position: @position, turn: @turn } }
+
 fn Courier.fastest_route(self, island: Island, herd: Herd) -> List<Move> {
-  routes.fastest(
-    Course { island, herd, stops: @stops },
-    Departure { position: @position, turn: @turn },
-  )
+  routes.fastest(@course(island, herd), @whereabouts())
 }
 
 // On each turn you act, then the rival acts, and then the tortoises move.
@@ -106,9 +109,7 @@ pub fn Race.outcome(self) -> Outcome? {
   }
 }
 
-pub fn Race.course(self, side: Side) -> Course {
-  Course { island: @island, herd: @herd, stops: @courier(side).stops }
-}
+pub fn Race.course(self, side: Side) -> Course { @courier(side).course(@island, @herd) }
 
 pub spec fn Race.departure(self, side: Side) -> Departure {
   Departure { position: @courier(side).position, turn: @courier(side).turn }
@@ -116,13 +117,9 @@ pub spec fn Race.departure(self, side: Side) -> Departure {
 
 pub fn Race.route(self, side: Side) -> List<Move> {
   spec start = @departure(side)
-  claim routes.finishes(@course(side), start, result)
+  claim routes.is_fastest(@course(side), start, result)
   claim if result.first() is some(move) {
     @course(side).after_move(start.position, start.turn, move) is not none
-  }
-
-  claim every other: List<Move> {
-    if routes.finishes(@course(side), start, other) { result.size <= other.size }
   }
 
   match side {

@@ -48,14 +48,14 @@ pub proof fn the_rest_is_fastest(course: Course, start: Departure, route: [Move]
   require is_fastest(course, start, route), route.size > 0
   require course.after_move(start.position, start.turn, route[0]) == next.position
   require next.turn == start.turn + 1
-  claim finishes(course, next, route[1..])
-  claim every other: List<Move> {
-    if finishes(course, next, other) { route.size - 1 <= other.size }
+  claim is_fastest(course, next, route[1..])
+
+  first_move(course, start, route[0], next, route[1..])
+  prove every other: List<Move> {
+    end_of(course, next, other) == end_of(course, start, [route[0]] + other)
   } by {
     first_move(course, start, route[0], next, other)
   }
-
-  first_move(course, start, route[0], next, route[1..])
 }
 
 // The positions that may have an exit left to try, each with the moves that end there.
@@ -141,11 +141,7 @@ fn spread(
 
 // Returns one move for each turn from the start to the finish.
 pub fn fastest(course: Course, start: Departure) -> List<Move> {
-  // The route can be driven, and no mix of driving and waiting finishes sooner.
-  claim finishes(course, start, result)
-  claim every other: List<Move> {
-    if finishes(course, start, other) { result.size <= other.size }
-  }
+  claim is_fastest(course, start, result)
 
   var seen = Set.of([start.position]), frontier = Frontier()
   frontier[start.position] = []
