@@ -33,6 +33,11 @@ fn Courier.fastest_route(self, island: Island, herd: Herd) -> List<Move> {
   routes.fastest(@course(island, herd), @whereabouts())
 }
 
+fn Courier.move_to(edit self, position: Position) {
+  @position = position
+  @turn += 1
+}
+
 // On each turn you act, then the rival acts, and then the tortoises move.
 pub type Race {
   pub readonly island: Frozen<Island>,
@@ -224,7 +229,37 @@ fn Race.toss_refusal(self, leaf: Square) -> Refusal? {
   none
 }
 
-// Plays the action for whichever side is next. A courier stands still to toss.
+// Returns where this move takes the courier that's to act, or fails if the way is barred.
+fn Race.destination(self, move: Move) -> Position {
+  side = @to_act()
+  @course(side).move(@courier(side).position, @turn(), move)
+}
+
+fn Race.make_move(edit self, move: Move) {
+  position = @destination(move)
+  match @to_act() {
+    :you => {
+      start = @you.whereabouts()
+      @you.move_to(position)
+      routes.update(@you.course(@island, @herd), start, move, @you.whereabouts(), edit @your_route)
+    }
+    :rival => @rival.move_to(position)
+  }
+}
+
+fn Race.toss(edit self, leaf: Square) {
+  _ = @destination(:wait)  // A courier stands still to toss, so it can't be on a shut gate.
+  if @toss_refusal(leaf) is some(reason) { fail reason }
+
+  side = @to_act()
+  @herd.lure(@trails, leaf, @turn())
+  edit thrower = if side is :you { @you } else { @rival }
+  thrower.leaves -= 1
+  thrower.turn += 1
+  @your_route = @you.fastest_route(@island, @herd)
+}
+
+// Plays the action for whichever side is next.
 pub fn Race.act(edit self, action: Action) {
   spec actor = (old self).to_act()
   spec before = (old self).courier(actor)
@@ -278,33 +313,9 @@ pub fn Race.act(edit self, action: Action) {
   }
 
   if @outcome() is not none { fail Refusal.race_is_over }
-  side = @to_act()
-  turn = @turn()
-  step: Move = if action is :move(move) { move } else { :wait }
-  position = @course(side).move(@courier(side).position, turn, step)
-  if action is :toss(leaf) {
-    if @toss_refusal(leaf) is some(reason) { fail reason }
-    @herd.lure(@trails, leaf, turn)
-  }
-
-  edit courier = if side is :you { @you } else { @rival }
-  courier.position = position
-  courier.turn += 1
-  if action is :toss(_) { courier.leaves -= 1 }
-
   match action {
-    :move(_) if side is :rival => {}
-    :move(move) if @your_route.first() == move => {
-      spec next = Departure { position, turn: @you.turn }
-      proof routes.the_rest_is_fastest(
-        (old self).course(:you),
-        (old self).departure(:you),
-        @your_route,
-        next,
-      )
-      _ = @your_route.remove(0)
-    }
-    else => @your_route = @you.fastest_route(@island, @herd)
+    :move(move) => @make_move(move)
+    :toss(leaf) => @toss(leaf)
   }
 }
 

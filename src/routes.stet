@@ -28,36 +28,6 @@ pub spec fn is_fastest(course: Course, start: Departure, route: [Move]) -> Bool 
   }
 }
 
-// To make a move and then go on from where it ends is to make all of those moves from the start.
-pub proof fn first_move(
-  course: Course,
-  start: Departure,
-  move: Move,
-  next: Departure,
-  rest: [Move],
-) {
-  require course.after_move(start.position, start.turn, move) == next.position
-  require next.turn == start.turn + 1
-  claim end_of(course, start, [move] + rest) == end_of(course, next, rest)
-
-  if rest.size > 0 { first_move(course, start, move, next, rest[..rest.size - 1]) }
-}
-
-// After its first move, the rest of a fastest route is still a fastest route.
-pub proof fn the_rest_is_fastest(course: Course, start: Departure, route: [Move], next: Departure) {
-  require is_fastest(course, start, route), route.size > 0
-  require course.after_move(start.position, start.turn, route[0]) == next.position
-  require next.turn == start.turn + 1
-  claim is_fastest(course, next, route[1..])
-
-  first_move(course, start, route[0], next, route[1..])
-  prove every other: List<Move> {
-    end_of(course, next, other) == end_of(course, start, [route[0]] + other)
-  } by {
-    first_move(course, start, route[0], next, other)
-  }
-}
-
 // The positions that may have an exit left to try, each with the moves that end there.
 type Frontier = Map<Position, List<Move>>
 
@@ -168,5 +138,28 @@ pub fn fastest(course: Course, start: Departure) -> List<Move> {
     frontier = spread(course, start, frontier, proof_only(turn), edit seen)
     proof covers_next_turn(course, start, turn, before, seen)
     spec turn += 1
+  }
+}
+
+// Brings a route up to date with a move that led from `start` to `next`. If that was the route's
+// own move, the rest of it is kept, since a new search might pick another that's just as fast.
+pub fn update(
+  course: Course,
+  start: Departure,
+  move: Move,
+  next: Departure,
+  edit route: List<Move>,
+) {
+  proved require is_fastest(course, start, route)
+  proved require course.after_move(start.position, start.turn, move) == next.position
+  proved require next.turn == start.turn + 1
+  claim is_fastest(course, next, route)
+  claim route == if (old route).first() == move { (old route)[1..] } else { fastest(course, next) }
+
+  if route.first() == move {
+    proof the_rest_is_fastest(course, start, route, next)
+    _ = route.remove(0)
+  } else {
+    route = fastest(course, next)
   }
 }

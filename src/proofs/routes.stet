@@ -1,4 +1,4 @@
-// The terms and lemmas that show that the search misses nothing.
+// The terms and lemmas that show that the search misses nothing, and that a route stays fastest.
 part of routes
 
 // Each position comes with moves that really are there on this turn.
@@ -57,4 +57,34 @@ proof fn covers_next_turn(
   }
 
   claim covers(course, start, turn + 1, after)
+}
+
+// To make a move and then go on from where it ends is to make all of those moves from the start.
+pub proof fn first_move(
+  course: Course,
+  start: Departure,
+  move: Move,
+  next: Departure,
+  rest: [Move],
+) {
+  require course.after_move(start.position, start.turn, move) == next.position
+  require next.turn == start.turn + 1
+  claim end_of(course, start, [move] + rest) == end_of(course, next, rest)
+
+  if rest.size > 0 { first_move(course, start, move, next, rest[..rest.size - 1]) }
+}
+
+// After its first move, the rest of a fastest route is still a fastest route.
+proof fn the_rest_is_fastest(course: Course, start: Departure, route: [Move], next: Departure) {
+  require is_fastest(course, start, route), route.size > 0
+  require course.after_move(start.position, start.turn, route[0]) == next.position
+  require next.turn == start.turn + 1
+  claim is_fastest(course, next, route[1..])
+
+  first_move(course, start, route[0], next, route[1..])
+  prove every other: List<Move> {
+    end_of(course, next, other) == end_of(course, start, [route[0]] + other)
+  } by {
+    first_move(course, start, route[0], next, other)
+  }
 }
