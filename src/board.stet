@@ -99,7 +99,7 @@ fn directions(island: Island, leg: [Waypoint]) -> Text {
 }
 
 // Gives a line of directions for each stop that's left.
-pub fn full_route(race: Race, side: Side) -> List<Text> {
+fn full_route(race: Race, side: Side) -> List<Text> {
   itinerary = race.itinerary(side)
   var lines = List<Text>(), from = 0
   for index, waypoint in itinerary {
@@ -110,6 +110,10 @@ pub fn full_route(race: Race, side: Side) -> List<Text> {
   }
 
   lines
+}
+
+pub fn both_routes(race: Race) -> List<Text> {
+  ["You:"] + full_route(race, :you) + ["The rival:"] + full_route(race, :rival)
 }
 
 // All that the player sees before choosing an action.

@@ -16,7 +16,7 @@ fn shut_turns(race: Race, gate: Square, now: Size) -> Text {
 }
 
 // Tells which tortoise takes the leaf, which gates that changes, and what it costs each courier.
-pub fn toss_effects(before: Race, after: Race, leaf: Square) -> List<Text> {
+fn toss_effects(before: Race, after: Race, leaf: Square) -> List<Text> {
   now = before.turn()
   index = before.taker(leaf)
   tortoise = before.herd.tortoises[index]
@@ -49,13 +49,24 @@ fn of_standing(standing: Int) -> Text {
   "{standing.abs().with_noun("turn", "turns")} {if standing > 0 { "ahead" } else { "behind" }}"
 }
 
-pub fn of_sequel(race: Race, sequel: Sequel) -> Text {
+fn of_sequel(race: Race, sequel: Sequel) -> Text {
   deed: Text = match sequel.answer {
     :toss(leaf) => "tosses to {square_name(race.island, leaf)}"
     :move(_) => "doesn't toss"
   }
 
   "the rival {deed}, and you're {of_standing(sequel.standing)}."
+}
+
+// Tells what a toss of yours would do, and its sequel. Fails as the toss would.
+pub fn preview(race: Race, leaf: Square) -> List<Text> {
+  proved require race.to_act() == :you
+
+  var after = copy race
+  after.act(:toss(leaf))
+  ["If you toss a leaf to {square_name(race.island, leaf)} now:"]
+    + toss_effects(race, after, leaf)
+    + ["  Then {of_sequel(race, coach.sequel_of(race, leaf))}"]
 }
 
 // Names a toss as it's typed.
@@ -125,7 +136,7 @@ pub fn of_gates(race: Race) -> List<Text> {
   })
 }
 
-pub fn of_outcome(race: Race) -> Text? {
+fn of_outcome(race: Race) -> Text? {
   :won(winner) =
     try race.outcome() else return "A dead heat! The tortoises are declared the winners."
 
@@ -136,17 +147,29 @@ pub fn of_outcome(race: Race) -> Text? {
   }
 }
 
-pub fn of_obstacle(race: Race, obstacle: Obstacle) -> Text {
+// What follows the news: the board, or the result once the race is over.
+pub fn view(race: Race) -> List<Text> {
+  if of_outcome(race) is some(result) { return ["", result] }
+  ["", "Turn {race.turn()}"] + board.show(race)
+}
+
+pub fn of_going_back(race: Race) -> List<Text> { ["Back to turn {race.turn()}."] + view(race) }
+
+fn of_obstacle(race: Race, obstacle: Obstacle) -> Text {
   :shut_gate(gate) = obstacle else return "There's no road that way."
   if gate == race.you.position.square { return "A tortoise is coming. Drive off the crossing!" }
   opens = race.herd.closures(gate, race.turn())[0].last + 1
   "Tortoises have right of way: {square_name(race.island, gate)} opens on turn {opens}."
 }
 
-pub table of_refusal(refusal: Refusal) -> Str {
-  :race_is_over   => "The race is over."
-  :no_leaves      => "You have no lettuce left."
-  :out_of_reach   => "A leaf has to land on the grass or on a gate."
-  :tortoise_there => "There's a tortoise on that square."
-  :leaf_there     => "There's a leaf on that square already."
+// `race` is the one in which the action was refused.
+pub fn of_refusal(race: Race, refusal: Refusal) -> Text {
+  match refusal {
+    :race_is_over => "The race is over."
+    :barred(obstacle) => of_obstacle(race, obstacle)
+    :no_leaves => "You have no lettuce left."
+    :out_of_reach => "A leaf has to land on the grass or on a gate."
+    :tortoise_there => "There's a tortoise on that square."
+    :leaf_there => "There's a leaf on that square already."
+  }
 }

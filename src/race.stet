@@ -1,5 +1,5 @@
 // One race: whose turn it is, what each courier may do, and who has won.
-import ./driving { Course, Move, Position }
+import ./driving { Course, Move, Obstacle, Position }
 import ./island { Island, Place, Square }
 import ./routes { Departure }
 import ./tortoises { Herd }
@@ -16,7 +16,14 @@ pub table opponent(side: Side) -> Side {
   :rival => :you
 }
 
-pub type Refusal = race_is_over | no_leaves | out_of_reach | tortoise_there | leaf_there
+// Why an action isn't allowed.
+pub type Refusal =
+  | race_is_over
+  | barred(Obstacle)
+  | no_leaves
+  | out_of_reach
+  | tortoise_there
+  | leaf_there
 
 // `turn` is the one on which it acts next.
 pub data Courier { stops: List<Place>, position: Position, leaves: Size, turn: Size }
@@ -232,7 +239,9 @@ fn Race.toss_refusal(self, leaf: Square) -> Refusal? {
 // Returns where this move takes the courier that's to act, or fails if the way is barred.
 fn Race.destination(self, move: Move) -> Position {
   side = @to_act()
-  @course(side).move(@courier(side).position, @turn(), move)
+  @course(side).move(@courier(side).position, @turn(), move) catch obstacle {
+    fail Refusal.barred(obstacle)
+  }
 }
 
 fn Race.make_move(edit self, move: Move) {

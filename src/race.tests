@@ -1,5 +1,4 @@
 import random
-import ./driving
 import ./helpers { any_leaf, at, follow_route, herd_at, square_race }
 import ./island { Direction }
 
@@ -86,7 +85,7 @@ test "a square is taken only while a tortoise or a leaf is on it" {
 test "a courier can't stop to toss on a gate that has shut" {
   var race = small_race()
   play(edit race, [(wait, :toss(at("C1"))), (east, wait), (east, wait)])
-  expect race.act(:toss(at("A2"))) fails driving.Obstacle.shut_gate(_)
+  expect race.act(:toss(at("A2"))) fails Refusal.barred(:shut_gate(_))
   race.act(east)
 }
 

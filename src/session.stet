@@ -2,7 +2,6 @@
 import ./board
 import ./coach
 import ./commands { Command, Mistake, Part }
-import ./driving { Obstacle }
 import ./island { Square }
 import ./map
 import ./news
@@ -46,12 +45,7 @@ pub fn Session.prompt(self) -> Str {
   if @race.outcome() is none { texts.prompt } else { texts.prompt_after_finish }
 }
 
-pub fn Session.opening(self) -> List<Text> { [texts.welcome, "", map.legend] + view(@race) }
-
-fn view(race: Race) -> List<Text> {
-  if news.of_outcome(race) is some(result) { return ["", result] }
-  ["", "Turn {race.turn()}"] + board.show(race)
-}
+pub fn Session.opening(self) -> List<Text> { [texts.welcome, "", map.legend] + news.view(@race) }
 
 spec fn is_legal(race: Race, yours: Action) -> Bool {
   match yours {
@@ -264,11 +258,7 @@ fn Session.play_line(edit self, parts: [Part]) -> List<Text> {
     @play_part(part, starts_command: index == 0, edit lines) catch e {
       played = @race.turn() - start.turn()
       if played == 0 { fail e }
-      reason: Text = match e {
-        Obstacle(obstacle) => news.of_obstacle(@race, obstacle)
-        Refusal(refusal) => news.of_refusal(refusal)
-      }
-
+      reason = news.of_refusal(@race, e)
       if part is :toss(_) {
         turn = @race.turn()
         @rewind(remembered)
@@ -304,7 +294,7 @@ fn Session.go_back(edit self, index: Size) -> List<Text> {
   proved require index < @past.size
 
   @rewind(index)
-  @report(["Back to turn {@race.turn()}."])
+  news.of_going_back(@race)
 }
 
 // A command takes time only if it drives, waits or tosses, and isn't refused.
@@ -372,7 +362,7 @@ fn Session.obey(edit self, command: Command) -> List<Text> {
 
   if @race.outcome() is not none and not command.works_after_finish() { fail Refusal.race_is_over }
   match command {
-    :play(parts) => @report(@play_line(parts))
+    :play(parts) => @play_line(parts) + news.view(@race)
     :undo => {
       start = @past.find_last_where(checkpoint => checkpoint.starts_command)
       @go_back(start else fail Mistake.nothing_to_undo)
@@ -381,28 +371,19 @@ fn Session.obey(edit self, command: Command) -> List<Text> {
       start = @past.find_where(checkpoint => checkpoint.race.turn() == turn)
       @go_back(start else fail Mistake.bad_turn)
     }
-    :preview(leaf) => {
-      var after = copy @race
-      after.act(:toss(leaf))
-      ["If you toss a leaf to {board.square_name(@race.island, leaf)} now:"]
-        + news.toss_effects(@race, after, leaf)
-        + ["  Then {news.of_sequel(@race, coach.sequel_of(@race, leaf))}"]
-    }
+    :preview(leaf) => news.preview(@race, leaf)
     :preview_gates => news.gate_lures(@race)
     :hint => news.hint(@race)
-    :route =>
-      ["You:"] + board.full_route(@race, :you) + ["The rival:"] + board.full_route(@race, :rival)
-    :map => [map.legend] + view(@race)
+    :route => board.both_routes(@race)
+    :map => [map.legend] + news.view(@race)
     :rules => [texts.rules()]
     :help => [texts.help]
     :quit => {
       @has_quit = true
-      ["You leave the island to the tortoises."]
+      [texts.farewell]
     }
   }
 }
-
-fn Session.report(self, take events: List<Text>) -> List<Text> { events + view(@race) }
 
 pub fn Session.reply(edit self, line: Str) -> List<Text> {
   require not @has_quit
@@ -417,8 +398,7 @@ pub fn Session.reply(edit self, line: Str) -> List<Text> {
   @obey(commands.parse(@race.island, line)) catch e {
     match e {
       Mistake(mistake) => [mistake.message]
-      Obstacle(obstacle) => [news.of_obstacle(@race, obstacle)]
-      Refusal(refusal) => [news.of_refusal(refusal)]
+      Refusal(refusal) => [news.of_refusal(@race, refusal)]
       RefusedToss(toss) => [
         "The toss on turn {toss.turn} would be refused, so nothing is played.",
         toss.reason,

@@ -5,6 +5,7 @@ import ./helpers {
   printed_sequel, race_under_way, ring_race, square_race,
 }
 import ./island { Island }
+import ./news { view }
 import ./setup
 
 fn Session.is_over(self) -> Bool { @has_quit or @race.outcome() is not none }

@@ -10,6 +10,7 @@ pub const welcome = """
 
 pub const prompt = "Your move: Enter, go, n, e, s, w, wait, toss, try, hint, undo or help."
 pub const prompt_after_finish = "Your move: undo, back or quit."
+pub const farewell = "You leave the island to the tortoises."
 
 pub const help = """
   Enter            drive one turn along the suggested route
