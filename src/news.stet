@@ -4,6 +4,7 @@ import ./coach { Sequel }
 import ./driving { Obstacle }
 import ./island { Square }
 import ./race { Action, Race, Refusal, Side }
+import ./turns { Turn }
 
 fn shift(before: Race, after: Race, side: Side) -> Text {
   change = after.arrival(side) - before.arrival(side)
@@ -112,7 +113,7 @@ pub fn gate_lures(race: Race) -> List<Text> {
 }
 
 // Returns nothing for a move that's only driving or waiting.
-pub fn of_action(before: Race, action: Action, after: Race) -> List<Text> {
+fn of_action(before: Race, action: Action, after: Race) -> List<Text> {
   side = before.to_act()
   opening = "Turn {before.turn()}: {if side is :you { "You" } else { "The rival" }}"
   if action is :toss(leaf) {
@@ -126,8 +127,19 @@ pub fn of_action(before: Race, action: Action, after: Race) -> List<Text> {
   ["{opening} {deed} {square_name(before.island, courier.position.square)}."]
 }
 
+fn of_both_actions(turn: Turn) -> List<Text> {
+  // There's news just when someone tosses a leaf or makes a stop.
+  claim result.is_empty()
+    == (turn.yours is :move(_)
+      and turn.end.rival.leaves == turn.start.rival.leaves
+      and turn.end.you.position.stops_made == turn.start.you.position.stops_made
+      and turn.end.rival.position.stops_made == turn.start.rival.position.stops_made)
+
+  of_action(turn.start, turn.yours, turn.seen) + of_action(turn.seen, turn.answer, turn.end)
+}
+
 // Announces each gate that has just shut, unless the race is over and this turn won't be played.
-pub fn of_gates(race: Race) -> List<Text> {
+fn of_gates(race: Race) -> List<Text> {
   if race.outcome() is not none { return [] }
   now = race.turn()
   race.island.gates().filter_map(gate => {
@@ -135,6 +147,8 @@ pub fn of_gates(race: Race) -> List<Text> {
     "Turn {now}: Gate {gate.number} clangs shut for {tortoise.name}."
   })
 }
+
+pub fn of_turn(turn: Turn) -> List<Text> { of_both_actions(turn) + of_gates(turn.end) }
 
 fn of_outcome(race: Race) -> Text? {
   :won(winner) =

@@ -9,6 +9,7 @@ import ./race { Action, Race, Refusal }
 import ./rival
 import ./routes
 import ./texts
+import ./turns { Turn, is_a_turn_later, is_legal }
 
 part proofs/session
 
@@ -47,24 +48,6 @@ pub fn Session.prompt(self) -> Str {
 
 pub fn Session.opening(self) -> List<Text> { [texts.welcome, "", map.legend] + news.view(@race) }
 
-spec fn is_legal(race: Race, yours: Action) -> Bool {
-  match yours {
-    :move(move) => race.course(:you).after_move(race.you.position, race.you.turn, move) is not none
-    :toss(leaf) => race.allows_toss(leaf)
-  }
-}
-
-// You act, the rival does what it chose on seeing that, and nothing else happens.
-spec fn is_one_turn(before: Race, yours: Action, after: Race) -> Bool {
-  before.after(yours) is some(seen)
-    and seen.after(rival.choose(seen)) is some(answered)
-    and identical(after, answered)
-}
-
-spec fn is_a_turn_later(before: Race, after: Race) -> Bool {
-  any yours: Action { is_one_turn(before, yours, after) }
-}
-
 // The sequel that's shown for a toss is what the game does when that toss is made.
 pub proof fn a_sequel_comes_true(before: Race, leaf: Square, after: Race) {
   require before.to_act() == :you, is_line_played(before, [:toss(leaf)], after)
@@ -92,36 +75,22 @@ spec fn is_remembered(before: Session, after: Session, is_new: Bool) -> Bool {
     }
 }
 
-// Plays your action and the rival's answer, and returns their news.
-fn Session.play_turn(edit self, yours: Action, starts_command: Bool) -> List<Text> {
+fn Session.play_turn(edit self, yours: Action, starts_command: Bool) -> Turn {
   proved require @race.outcome() is none and (starts_command or not @past.is_empty())
   claim succeeds == is_legal(old @race, yours)
   claim if fails { identical(self, old self) }
   claim if succeeds {
-    @race.turn() == (old @race).turn() + 1
-      and @race.you.leaves == (old @race).you.leaves - if yours is :toss(_) { 1 } else { 0 }
+    identical(result.start, old @race) and identical(result.end, @race)
   }
 
-  // There's news just when someone tosses a leaf or makes a stop.
-  claim if succeeds {
-    result.is_empty()
-      == (yours is :move(_)
-        and @race.rival.leaves == (old @race).rival.leaves
-        and @race.you.position.stops_made == (old @race).you.position.stops_made
-        and @race.rival.position.stops_made == (old @race).rival.position.stops_made)
-  }
-
-  claim if succeeds { is_one_turn(old @race, yours, @race) }
+  claim if succeeds { result.yours == yours }
   claim if succeeds {
     identical(@past, old @past + [Checkpoint { race: old @race, starts_command }])
   }
 
-  start = @race
-  @race.act(yours)
-  middle = @race
-  answer = rival.play(edit @race)
-  @past.push(Checkpoint { race: start, starts_command })
-  news.of_action(start, yours, middle) + news.of_action(middle, answer, @race)
+  turn = turns.play_turn(edit @race, yours)
+  @past.push(Checkpoint { race: turn.start, starts_command })
+  turn
 }
 
 // What a part has you do on the turn in hand.
@@ -196,11 +165,10 @@ fn Session.play_part(edit self, part: Part, starts_command: Bool, edit lines: Li
     invariant after_turns(old @race, part, played) is some(reached) and identical(reached, @race)
     invariant if part.limit() is none { not is_done(old @race, part, @race) }
 
-    events = @play_turn(next_action(@race, part), starts_command and played == 0)
+    turn = @play_turn(next_action(@race, part), starts_command and played == 0)
     played += 1
-    lines.extend(events)
-    lines.append(news.of_gates(@race))
-    if part.limit() is none and not events.is_empty() { break }
+    lines.append(news.of_turn(turn))
+    if part.limit() is none and turn.has_delivery() { break }
   }
 }
 
