@@ -3,6 +3,7 @@ import ./board { square_name }
 import ./coach { Sequel }
 import ./driving { Obstacle }
 import ./island { Square }
+import ./lines { Line }
 import ./race { Action, Race, Refusal, Side }
 import ./turns { Turn }
 
@@ -148,7 +149,7 @@ fn of_gates(race: Race) -> List<Text> {
   })
 }
 
-pub fn of_turn(turn: Turn) -> List<Text> { of_both_actions(turn) + of_gates(turn.end) }
+fn of_turn(turn: Turn) -> List<Text> { of_both_actions(turn) + of_gates(turn.end) }
 
 fn of_outcome(race: Race) -> Text? {
   :won(winner) =
@@ -185,5 +186,22 @@ pub fn of_refusal(race: Race, refusal: Refusal) -> Text {
     :out_of_reach => "A leaf has to land on the grass or on a gate."
     :tortoise_there => "There's a tortoise on that square."
     :leaf_there => "There's a leaf on that square already."
+  }
+}
+
+// The whole answer to a line of moves and tosses.
+pub fn of_line(line: Line) -> List<Text> {
+  match line.ending {
+    :played => line.turns.flat_map(of_turn) + view(line.end)
+    :stopped(refusal) => {
+      count = line.turns.size.with_noun("turn", "turns")
+      stop = "You stop after {count}. {of_refusal(line.end, refusal)}"
+      line.turns.flat_map(of_turn) + [stop] + view(line.end)
+    }
+    :refused(refusal) => [of_refusal(line.end, refusal)]
+    :refused_toss(refusal) => [
+      "The toss on turn {line.end.turn()} would be refused, so nothing is played.",
+      of_refusal(line.end, refusal),
+    ]
   }
 }

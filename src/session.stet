@@ -1,17 +1,12 @@
 // A game as a conversation: each line from the player gets some lines in reply.
 import ./board
-import ./coach
-import ./commands { Command, Mistake, Part }
-import ./island { Square }
+import ./commands { Command, Mistake }
+import ./lines { is_accepted, is_line_played, is_within_cost }
 import ./map
 import ./news
-import ./race { Action, Race, Refusal }
-import ./rival
-import ./routes
+import ./race { Race, Refusal }
 import ./texts
-import ./turns { Turn, is_a_turn_later, is_legal }
-
-part proofs/session
+import ./turns { Turn, are_in_a_row, is_a_turn_later }
 
 // The race as it stood at the start of a turn that has since been played.
 data Checkpoint { race: Race, starts_command: Bool }
@@ -48,197 +43,30 @@ pub fn Session.prompt(self) -> Str {
 
 pub fn Session.opening(self) -> List<Text> { [texts.welcome, "", map.legend] + news.view(@race) }
 
-// The sequel that's shown for a toss is what the game does when that toss is made.
-pub proof fn a_sequel_comes_true(before: Race, leaf: Square, after: Race) {
-  require before.to_act() == :you, is_line_played(before, [:toss(leaf)], after)
-  claim if coach.sequel_of(before, leaf) returns sequel {
-    before.after(:toss(leaf)) is some(seen)
-      and seen.after(sequel.answer) is some(answered)
-      and identical(after, answered)
-      and sequel.standing == after.arrival(:rival) - after.arrival(:you)
-  }
-
-  if before.after(:toss(leaf)) is some(seen) and seen.after(rival.choose(seen)) is some(answered) {
-    a_part_has_one_end(before, :toss(leaf), answered)
-  }
-}
-
-// One command has been added to the past, or if it isn't new, more of the last one. It began with
-// the race as it was, and all that came before it is untouched.
-spec fn is_remembered(before: Session, after: Session, is_new: Bool) -> Bool {
+// One command has been added to the past. It began with the race as it was, and all that came
+// before it is untouched.
+spec fn is_remembered(before: Session, after: Session) -> Bool {
   start = before.past.size
   start < after.past.size
     and identical(after.past[..start], before.past[..])
     and identical(after.past[start].race, before.race)
     and every index in start..after.past.size {
-      after.past[index].starts_command == (is_new and index == start)
+      after.past[index].starts_command == (index == start)
     }
 }
 
-fn Session.play_turn(edit self, yours: Action, starts_command: Bool) -> Turn {
-  proved require @race.outcome() is none and (starts_command or not @past.is_empty())
-  claim succeeds == is_legal(old @race, yours)
-  claim if fails { identical(self, old self) }
-  claim if succeeds {
-    identical(result.start, old @race) and identical(result.end, @race)
+// Moves the race on by these turns, which undo will take back as one command.
+fn Session.record(edit self, turns: [Turn]) {
+  proved require turns.size > 0 and are_in_a_row(@race, turns, turns[turns.size - 1].end)
+  claim is_remembered(old self, self)
+  claim identical(@race, turns[turns.size - 1].end)
+
+  for index, turn in turns {
+    invariant identical(@race, if index == 0 { old @race } else { turns[index - 1].end })
+    invariant if index == 0 { identical(@past, old @past) } else { is_remembered(old self, self) }
+
+    @past.push(Checkpoint { race: replace(edit @race, turn.end), starts_command: index == 0 })
   }
-
-  claim if succeeds { result.yours == yours }
-  claim if succeeds {
-    identical(@past, old @past + [Checkpoint { race: old @race, starts_command }])
-  }
-
-  turn = turns.play_turn(edit @race, yours)
-  @past.push(Checkpoint { race: turn.start, starts_command })
-  turn
-}
-
-// What a part has you do on the turn in hand.
-fn next_action(race: Race, part: Part) -> Action {
-  match part {
-    :follow_route(_) => :move(race.route(:you)[0])
-    :move(move, _) => :move(move)
-    :toss(leaf) => :toss(leaf)
-  }
-}
-
-// The same, for claims, which also ask about a courier that's home and has no route left.
-spec fn told_action(race: Race, part: Part) -> Action {
-  match part {
-    :follow_route(_) => :move(race.route(:you).first() else :wait)
-    :move(move, _) => :move(move)
-    :toss(leaf) => :toss(leaf)
-  }
-}
-
-spec fn can_begin(race: Race, part: Part) -> Bool {
-  part is :follow_route(_) or is_legal(race, told_action(race, part))
-}
-
-// A line is refused whole if its very first turn is, or if any toss that it reaches is.
-spec fn is_accepted(race: Race, parts: [Part]) -> Bool {
-  parts.first() is some(first) and can_begin(race, first) and not reaches_refused_toss(race, parts)
-}
-
-// A line goes no further once the race is over, or once the rival has tossed a leaf, so that the
-// player can think again.
-fn is_interrupted(start: Race, now: Race) -> Bool {
-  now.outcome() is not none or now.rival.leaves != start.rival.leaves
-}
-
-// Plays a part a turn at a time, and adds its news to `lines`. With no limit, it ends at any
-// delivery. If a turn is refused, it fails, and the turns before that one stand.
-fn Session.play_part(edit self, part: Part, starts_command: Bool, edit lines: List<Text>) {
-  proved require @race.outcome() is none and (starts_command or not @past.is_empty())
-  spec first = (old @race).turn()
-  claim if can_begin(old @race, part) {
-    @race.turn() > first
-  } else {
-    fails and identical(self, old self)
-  }
-
-  claim @race.you.leaves
-    == (old @race).you.leaves - if part is :toss(_) { @race.turn() - first } else { 0 }
-  claim if part.limit() is some(most) { @race.turn() <= first + most }
-  claim if @race.turn() > first { is_remembered(old self, self, starts_command) }
-
-  claim is_part_played(old @race, part, @race)
-  claim succeeds == (is_done(old @race, part, @race) or is_cut_short(old @race, @race))
-
-  start = @race
-  var played = 0
-  while played != part.limit() and not is_interrupted(start, @race) {
-    // Only a toss takes a leaf.
-    invariant @race.you.leaves == (old @race).you.leaves - if part is :toss(_) { played } else { 0 }
-    invariant played >= 0 and @race.turn() == (old @race).turn() + played
-
-    // The turns so far are remembered.
-    invariant if played > 0 { is_remembered(old self, self, starts_command) }
-
-    // No more are played than were asked for.
-    invariant if part.limit() is some(most) { played <= most }
-
-    // Nothing changes unless the first action is allowed.
-    invariant if played == 0 { identical(self, old self) } else { can_begin(old @race, part) }
-
-    // They're the part's own turns, and a plain go hasn't passed a delivery.
-    invariant after_turns(old @race, part, played) is some(reached) and identical(reached, @race)
-    invariant if part.limit() is none { not is_done(old @race, part, @race) }
-
-    turn = @play_turn(next_action(@race, part), starts_command and played == 0)
-    played += 1
-    lines.append(news.of_turn(turn))
-    if part.limit() is none and turn.has_delivery() { break }
-  }
-}
-
-// Parts take at most as many turns as they ask for, and only a toss takes a leaf.
-spec fn is_within_cost(before: Race, parts: [Part], after: Race) -> Bool {
-  turns = after.turn() - before.turn()
-  leaves = before.you.leaves - after.you.leaves
-  (parts.any(part => part.limit() is none) or turns <= parts.sum(part => part.limit() else 0))
-    and 0 <= leaves <= parts.count(part => part is :toss(_))
-    and (turns == 0 or leaves > 0 or parts.first() is not some(:toss(_)))
-}
-
-// A toss that would be refused on a later turn of its line.
-data RefusedToss { turn: Size, reason: Text }
-
-// Plays the parts in order as one command, and returns their news. If the line is refused, it fails
-// and nothing is played.
-fn Session.play_line(edit self, parts: [Part]) -> List<Text> {
-  proved require @race.outcome() is none and parts.size > 0
-  claim succeeds == is_accepted(old @race, parts)
-  claim if fails { identical(self, old self) } else { is_remembered(old self, self, is_new: true) }
-  claim if succeeds { is_line_played(old @race, parts, @race) }
-  claim is_within_cost(old @race, parts, @race)
-
-  start = @race
-  remembered = @past.size
-  var lines = List<Text>()
-  for index, part in parts {
-    // Nothing changes unless the first action is allowed, and the turns so far are one command.
-    invariant if index == 0 {
-      identical(self, old self)
-    } else {
-      can_begin(old @race, parts[0])
-        and @race.turn() > (old @race).turn()
-        and is_remembered(old self, self, is_new: true)
-    }
-
-    invariant is_within_cost(old @race, parts[..index], @race)
-
-    // Wherever the rest of the line leads from here, the whole line does from its start.
-    invariant if is_cut_short(start, @race) {
-      is_line_played(start, parts, @race)
-    } else {
-      every end: Race {
-        if is_line_played(@race, parts[index..], end) { is_line_played(start, parts, end) }
-      }
-    }
-
-    // The line reaches a refused toss just when the rest of it does.
-    invariant reaches_refused_toss(start, parts)
-      == (not is_cut_short(start, @race) and reaches_refused_toss(@race, parts[index..]))
-
-    if is_interrupted(start, @race) { break }
-    proof a_refusal_is_here_or_later(@race, parts[index..])
-    @play_part(part, starts_command: index == 0, edit lines) catch e {
-      played = @race.turn() - start.turn()
-      if played == 0 { fail e }
-      reason = news.of_refusal(@race, e)
-      if part is :toss(_) {
-        turn = @race.turn()
-        @rewind(remembered)
-        fail RefusedToss { turn, reason }
-      }
-
-      lines.push("You stop after {played.with_noun("turn", "turns")}. {reason}")
-      break
-    }
-  }
-
-  lines
 }
 
 // The race is just as it was at a checkpoint, and only what came before that is left of the past.
@@ -302,7 +130,7 @@ spec fn has_right_past(before: Session, command: Command, after: Session) -> Boo
     :back(turn) if now - before.past.size <= turn < now =>
       is_rewound(before, after) and after.race.turn() == turn
     else => if is_played(before.race, command) {
-      is_remembered(before, after, is_new: true)
+      is_remembered(before, after)
     } else {
       identical(after.race, before.race) and identical(after.past, before.past)
     }
@@ -330,7 +158,11 @@ fn Session.obey(edit self, command: Command) -> List<Text> {
 
   if @race.outcome() is not none and not command.works_after_finish() { fail Refusal.race_is_over }
   match command {
-    :play(parts) => @play_line(parts) + news.view(@race)
+    :play(parts) => {
+      line = lines.play(@race, parts)
+      if line.stands() { @record(line.turns) }
+      news.of_line(line)
+    }
     :undo => {
       start = @past.find_last_where(checkpoint => checkpoint.starts_command)
       @go_back(start else fail Mistake.nothing_to_undo)
@@ -367,10 +199,6 @@ pub fn Session.reply(edit self, line: Str) -> List<Text> {
     match e {
       Mistake(mistake) => [mistake.message]
       Refusal(refusal) => [news.of_refusal(@race, refusal)]
-      RefusedToss(toss) => [
-        "The toss on turn {toss.turn} would be refused, so nothing is played.",
-        toss.reason,
-      ]
     }
   }
 }

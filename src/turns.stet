@@ -34,6 +34,14 @@ pub type Turn {
   claim @start.after(@yours) is some(seen) and identical(seen, @seen)
   claim @seen.after(@answer) is some(end) and identical(end, @end)
 
+// The turns lead from `start` to `end`, and each begins where the one before it ended.
+pub spec fn are_in_a_row(start: Race, turns: [Turn], end: Race) -> Bool {
+  identical(end, if turns.is_empty() { start } else { turns[turns.size - 1].end })
+    and every index, turn in turns {
+      identical(turn.start, if index == 0 { start } else { turns[index - 1].end })
+    }
+}
+
 pub fn play_turn(edit race: Race, yours: Action) -> Turn {
   proved require race.to_act() == :you and race.outcome() is none
   claim succeeds == is_legal(old race, yours)

@@ -1,69 +1,5 @@
-// Says what a line does to the race, a turn at a time, and shows that its parts do the same alone.
-part of session
-
-// The race is over, or the rival has tossed a leaf since `start`.
-spec fn is_cut_short(start: Race, now: Race) -> Bool {
-  now.outcome() is not none or now.rival.leaves != start.rival.leaves
-}
-
-// A part that began at `start` has done all that it asked for.
-spec fn is_done(start: Race, part: Part, now: Race) -> Bool {
-  match part {
-    :follow_route(none) => now.you.position.stops_made != start.you.position.stops_made
-      or now.rival.position.stops_made != start.rival.position.stops_made
-    :follow_route(some(turns)) | :move(_, turns) => now.turn() == start.turn() + turns
-    :toss(_) => now.turn() == start.turn() + 1
-  }
-}
-
-// The race after this many turns of a part, or none if it has to stop sooner.
-spec fn after_turns(start: Race, part: Part, turns: Int) -> Race? {
-  if turns <= 0 { return start }
-  before = try after_turns(start, part, turns - 1)
-  if is_done(start, part, before) or is_cut_short(start, before) { return none }
-  seen = try before.after(told_action(before, part))
-  if seen.to_act() is :you { return none }
-  seen.after(rival.choose(seen))
-}
-
-// The part is played until it's done, cut short or refused, and no further.
-spec fn is_part_played(start: Race, part: Part, end: Race) -> Bool {
-  end.turn() >= start.turn()
-    and after_turns(start, part, end.turn() - start.turn()) is some(reached)
-    and identical(reached, end)
-    and (is_done(start, part, end)
-      or is_cut_short(start, end)
-      or not is_legal(end, told_action(end, part)))
-}
-
-spec fn lets_line_go_on(start: Race, part: Part, end: Race) -> Bool {
-  is_done(start, part, end) and not is_cut_short(start, end)
-}
-
-// The parts are played in order, and those after one that's cut short or refused are dropped.
-spec fn is_line_played(start: Race, parts: [Part], end: Race) -> Bool {
-  part = parts.first() else return identical(end, start)
-  any middle: Race {
-    is_part_played(start, part, middle)
-      and if lets_line_go_on(start, part, middle) {
-        is_line_played(middle, parts[1..], end)
-      } else {
-        identical(end, middle)
-      }
-  }
-}
-
-// Played in order, the parts come to a toss that isn't allowed on its own turn. One that's dropped
-// before then doesn't count.
-spec fn reaches_refused_toss(start: Race, parts: [Part]) -> Bool {
-  part = parts.first() else return false
-  if part is :toss(leaf) and not start.allows_toss(leaf) { return true }
-  any middle: Race {
-    is_part_played(start, part, middle)
-      and lets_line_go_on(start, part, middle)
-      and reaches_refused_toss(middle, parts[1..])
-  }
-}
+// The lemmas about lines: where a part ends, and what follows from playing a line as it's told.
+part of lines
 
 // However many turns `go` has played, it has driven the route that was shown at its start. Unless
 // the rival has just tossed, the rest of that route is still the suggestion.
@@ -142,5 +78,20 @@ pub proof fn a_line_is_its_parts(parts: [Part], races: [Race], end: Race) {
   if parts.size > 0 {
     a_part_has_one_end(races[0], parts[0], races[1])
     if parts.size > 1 { a_line_is_its_parts(parts[1..], races[1..], end) }
+  }
+}
+
+// The sequel that's shown for a toss is what the game does when that toss is made.
+pub proof fn a_sequel_comes_true(before: Race, leaf: Square, after: Race) {
+  require before.to_act() == :you, is_line_played(before, [:toss(leaf)], after)
+  claim if coach.sequel_of(before, leaf) returns sequel {
+    before.after(:toss(leaf)) is some(seen)
+      and seen.after(sequel.answer) is some(answered)
+      and identical(after, answered)
+      and sequel.standing == after.arrival(:rival) - after.arrival(:you)
+  }
+
+  if before.after(:toss(leaf)) is some(seen) and seen.after(rival.choose(seen)) is some(answered) {
+    a_part_has_one_end(before, :toss(leaf), answered)
   }
 }
