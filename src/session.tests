@@ -8,7 +8,8 @@ import ./island { Island }
 import ./news { view }
 import ./setup
 
-fn Session.is_over(self) -> Bool { @has_quit or @race.outcome() is not none }
+fn Session.race(self) -> Race { @history.race }
+fn Session.is_over(self) -> Bool { @has_quit or @history.race.outcome() is not none }
 
 // The rival can gain nothing here by a toss, as long as both couriers keep together.
 fn small_game() -> Session {
@@ -29,7 +30,7 @@ test "go stops just when help says" {
   help = game.reply("help")[0].words().list().join(" ")
   expect help.contains("until either courier delivers a parcel or gets home, or the rival tosses.")
   expect game.reply("go")[0] == "Turn 4: The rival tossed a leaf to gate 2."
-    and game.race.turn() == 5
+    and game.race().turn() == 5
   expect game.reply("go")[..3]
     == ["Turn 11: The rival delivered a parcel to the Fort.", "", "Turn 12"]
   expect game.reply("go")[..4] == [
@@ -78,13 +79,13 @@ test "each mistyped line is told what's wrong with it, and leaves nothing to und
 test "a long drive stops where the road does" {
   var game = small_game()
   expect game.reply("e 20").has("You stop after 7 turns. There's no road that way.")
-  expect game.race.turn() == 8
+  expect game.race().turn() == 8
 }
 
 test "a long drive stops when the rival tosses a leaf" {
   var game = Session(setup.numbered_race(1))
   expect game.reply("go 50")[0] == "Turn 7: The rival tossed a leaf to gate 8."
-  expect game.race.turn() == 8
+  expect game.race().turn() == 8
 }
 
 test "a shut gate stops you, and the suggested route waits for it" {
@@ -93,9 +94,9 @@ test "a shut gate stops you, and the suggested route waits for it" {
   _ = game.reply("e 4")
   expect game.reply("e") == ["Tortoises have right of way: gate 1 opens on turn 15."]
   _ = game.reply("go 9")
-  expect game.race.you.position.square == at("E1")
+  expect game.race().you.position.square == at("E1")
   _ = game.reply("")
-  expect game.race.you.position.square == at("F1")
+  expect game.race().you.position.square == at("F1")
 }
 
 test "the news ends with the race, though a gate is about to shut" {
@@ -152,8 +153,8 @@ test "a preview says just what the toss then does" {
 
 test "a preview's sequel is what then happens, in a race that's under way" (number: Int) {
   var game = Session(race_under_way(number)), rng = random.new(number)
-  leaf = any_leaf(game.race, edit rng)
-  is_allowed = game.race.after(:toss(leaf)) is not none
+  leaf = any_leaf(game.race(), edit rng)
+  is_allowed = game.race().after(:toss(leaf)) is not none
   preview = game.reply("try {leaf}")
   tossed = game.reply("toss {leaf}")
   if is_allowed {
@@ -243,7 +244,7 @@ test "with no leaves, a preview is refused as a toss is" {
 
 // What's printed on going back to the turn that this game is at.
 fn back_to(game: Session) -> List<Text> {
-  ["Back to turn {game.race.turn()}.", "", "Turn {game.race.turn()}"] + board.show(game.race)
+  ["Back to turn {game.race().turn()}.", "", "Turn {game.race().turn()}"] + board.show(game.race())
 }
 
 test "undo takes back a toss and the rival's answer, whatever was asked or refused since" {
@@ -292,7 +293,7 @@ fn typed_in(take game: Session, lines: [Str]) -> Session {
 
 // What's printed after the news, once each of these lines has been typed in a numbered race.
 fn view_after(number: Int, lines: [Str]) -> List<Text> {
-  view(typed_in(Session(setup.numbered_race(number)), lines).race)
+  view(typed_in(Session(setup.numbered_race(number)), lines).race())
 }
 
 test "the board's directions can be pasted, and one undo takes them back" {
@@ -317,7 +318,7 @@ test "pasted directions stop when the rival tosses, and the next line starts afr
       "  You get home: 6 turns later. The rival: 1 turn later.",
     ] + view_after(7, ["e 3", "n 2"])
   expect game.reply("n, go 2") == view_after(7, ["e 3", "n 2", "n", "go 2"])
-  expect game.race.turn() == 9
+  expect game.race().turn() == 9
 }
 
 test "help's example of a line with several parts can be played" {
@@ -335,7 +336,7 @@ test "a plain go ends at its delivery, the next part follows, and back goes into
       "Turn 14: The rival delivered a parcel to the Orchard.",
       "Turn 17: You delivered a parcel to the Lighthouse.",
     ] + view_after(5, ["go", "go", "wait 2", "go 3"])
-  expect game.race.turn() == 23
+  expect game.race().turn() == 23
   expect game.reply("back 16") == back_to(typed_in(start, ["go 15"]))
   expect game.reply("undo") == back_to(start) and game == start
 }
@@ -352,8 +353,8 @@ test "a shut gate stops a line too, and the toss that's dropped isn't judged" {
   var game = small_game()
   stop = "You stop after 5 turns. Tortoises have right of way: gate 1 opens on turn 15."
   line = each("toss 1, e 4, e, w", "toss 1, e 4, e, toss a1")
-  expect game.reply(line).ends_with([stop] + view(game.race))
-  expect game.race.turn() == 6
+  expect game.reply(line).ends_with([stop] + view(game.race()))
+  expect game.race().turn() == 6
   expect game.reply("undo") == back_to(small_game()) and game == small_game()
 }
 
@@ -453,7 +454,7 @@ test "a race is won in four lines, and the finish drops the rest of the last" {
   var game = Session(setup.numbered_race(27))
   for (line, turn) in [("toss 1, go", 2), ("", 3), ("go 28, toss gate 5", 32)] {
     _ = game.reply(line)
-    expect game.race.turn() == turn
+    expect game.race().turn() == turn
   }
 
   before = game
@@ -485,7 +486,7 @@ test "only moves and tosses can share a line" {
   }
 
   expect game.reply("undo") == ["There's nothing to undo."]
-  expect game.reply("West 2.") == view_after(5, ["w 2"]) and game.race.turn() == 3
+  expect game.reply("West 2.") == view_after(5, ["w 2"]) and game.race().turn() == 3
 }
 
 fn finished_game() -> Session {
@@ -577,7 +578,7 @@ fn expect_stops_as_printed(take game: Session, driver: Driver) {
   divider = routes.find("The rival:") else panic("both routes are given")
   directions = routes[1..divider]
   legs = directions.map(line => read_leg(line) else panic("not a line of directions"))
-  stops = game.race.you.stops[game.race.you.position.stops_made..]
+  stops = game.race().you.stops[game.race().you.position.stops_made..]
   expect legs.map(leg => leg.stop) == stops.map(stop => "the {stop.title}")
   expect screen.last() == directions[0]
 
@@ -589,7 +590,7 @@ fn expect_stops_as_printed(take game: Session, driver: Driver) {
   commands: List<Text> = match driver {
     :type_directions => legs.flat_map(leg => leg.commands)
     :paste_directions => legs.map(leg => leg.directions)
-    :press_enter => List.filled(home - game.race.turn() + 1, Text(""))
+    :press_enter => List.filled(home - game.race().turn() + 1, Text(""))
   }
 
   var told = List<Text>()
@@ -598,7 +599,7 @@ fn expect_stops_as_printed(take game: Session, driver: Driver) {
   }
 
   // The game ends when either courier gets home.
-  expect game.is_over() and game.race.turn() == min(home, rival_home) + 1
+  expect game.is_over() and game.race().turn() == min(home, rival_home) + 1
   for (who, side_legs, last) in [("You", legs, home), ("The rival", rival_legs, rival_home)] {
     for leg in side_legs {
       deed = if leg.turn == last { "got home to" } else { "delivered a parcel to" }
@@ -717,7 +718,7 @@ fn printed_moves(take game: Session) -> List<Text> {
 test "until someone tosses, the directions are the rest of those that I follow" (seed: Int) {
   var game = Session(played_at_random(square_race(), 8, seed)), rng = random.new(seed)
   while not game.is_over() {
-    before = game.race
+    before = game.race()
     shown = printed_moves(game)
     count = rng.between(1, min(3, shown.size))
     _ = game.reply(match rng.below(3) {
@@ -726,8 +727,8 @@ test "until someone tosses, the directions are the rest of those that I follow" 
       else => shown[..count].join(", ")
     })
 
-    if not game.is_over() and game.race.rival.leaves == before.rival.leaves {
-      expect printed_moves(game) == shown[game.race.turn() - before.turn()..]
+    if not game.is_over() and game.race().rival.leaves == before.rival.leaves {
+      expect printed_moves(game) == shown[game.race().turn() - before.turn()..]
     }
   }
 }
@@ -740,7 +741,7 @@ fn read_date(line: Str) -> Int? {
 
 test "all news is of turns that are played, and tells of each gate as it shuts" (number: Int) {
   var game = settled_game(number), told = List<Text>()
-  start = game.race
+  start = game.race()
   while not game.is_over() { told.append(game.reply("go")) }
 
   last_turn = min(start.arrival(:you), start.arrival(:rival))
@@ -782,9 +783,9 @@ test "whatever is typed, the race ends, and the forecast holds until the next to
   var game = Session(setup.numbered_race(number))
   for line in inputs.map(spelled) + List.filled(12, Text("go")) {
     if game.is_over() { break }
-    before = game.race
+    before = game.race()
     _ = game.reply(line)
-    after = game.race
+    after = game.race()
     if after.turn() == before.turn() { expect after == before }
     if after.you.leaves == before.you.leaves and after.rival.leaves == before.rival.leaves {
       expect after.herd == before.herd and after.arrival(:rival) == before.arrival(:rival)
@@ -816,12 +817,12 @@ fn ring_game() -> Session { Session(ring_race()) }
 test "going back is the same as never having played what's taken back" (steps: [Step; 12]) {
   var game = ring_game(), history = List<Played>()
   for step in steps {
-    turn = game.race.turn()
+    turn = game.race().turn()
     match step {
       :play(:junk(text)) => _ = game.reply("fly {text}")
       :play(input) => {
         _ = game.reply(spelled(input))
-        turns = game.race.turn() - turn
+        turns = game.race().turn() - turn
         if turns > 0 { history.push(Played { line: spelled(input), turns }) }
       }
       :hint => _ = game.reply("hint")
@@ -873,53 +874,53 @@ data Telling { screen: List<Text>, races: List<Race>, is_cut_short: Bool }
 
 // The model of a line types one turn at a time, and goes by the printed news.
 fn told_turn_by_turn(take game: Session, pieces: [Piece]) -> Telling {
-  var told = List<Text>(), races: List<Race> = [game.race]
+  var told = List<Text>(), races: List<Race> = [game.race()]
   for piece in pieces {
     var played = 0
     while played != piece.turns {
       if game.is_over() or told.any(line => line.contains("The rival tossed")) {
-        return Telling { screen: told + view(game.race), races, is_cut_short: true }
+        return Telling { screen: told + view(game.race()), races, is_cut_short: true }
       }
 
       screen = game.reply(piece.one_turn)
       if screen is [reason] {
         if piece.one_turn.starts_with("toss") and races.size > 1 {
-          warning = "The toss on turn {game.race.turn()} would be refused, so nothing is played."
+          warning = "The toss on turn {game.race().turn()} would be refused, so nothing is played."
           return Telling { screen: [warning, reason], races: races[..1], is_cut_short: true }
         }
 
         stop = "You stop after {(races.size - 1).with_noun("turn", "turns")}. {reason}"
-        whole = if races.size == 1 { screen } else { told + [stop] + view(game.race) }
+        whole = if races.size == 1 { screen } else { told + [stop] + view(game.race()) }
         return Telling { screen: whole, races, is_cut_short: true }
       }
 
       events = screen[..screen.find("") else panic("a blank line follows the news")]
       told.extend(events)
-      races.push(game.race)
+      races.push(game.race())
       played += 1
       if piece.turns is none and events.any(line => line.contains("delivered")) { break }
     }
   }
 
-  Telling { screen: told + view(game.race), races, is_cut_short: false }
+  Telling { screen: told + view(game.race()), races, is_cut_short: false }
 }
 
 // Plays a random line, checks it against the model, and checks going back from it.
 fn expect_line_as_modeled(edit game: Session, edit rng: random.Rng) {
   start = game
   var pieces = List<Piece>()
-  for _ in 0..rng.between(2, 5) { pieces.push(any_piece(start.race, edit rng)) }
+  for _ in 0..rng.between(2, 5) { pieces.push(any_piece(start.race(), edit rng)) }
   model = told_turn_by_turn(start, pieces)
   expect game.reply(pieces.map(piece => piece.text).join(", ")) == model.screen
-  expect game.race == model.races.last()
+  expect game.race() == model.races.last()
   if not model.is_cut_short {
-    expect game.race == typed_in(start, pieces.map(piece => piece.text[..])).race
+    expect game.race() == typed_in(start, pieces.map(piece => piece.text[..])).race()
   }
 
   expect start == if model.races.size == 1 { game } else { typed_in(game, ["undo"]) }
   for index in 1..model.races.size - 1 {
     inside = typed_in(game, ["back {model.races[index].turn()}"])
-    expect inside.race == model.races[index] and typed_in(inside, ["undo"]) == start
+    expect inside.race() == model.races[index] and typed_in(inside, ["undo"]) == start
   }
 }
 
