@@ -1,14 +1,11 @@
 import ./helpers {
-  at, herd_at, in_words, played_at_random, printed_arrival, printed_sequel, printed_standing,
-  race_under_way, ring_race,
+  at, in_words, numbered_game, played_at_random, printed_arrival, printed_sequel, printed_standing,
+  race_under_way, ring_race, short_race,
 }
-import ./island { Island }
 import ./session { Session }
-import ./setup
 
 fn hint_after(number: Int, lines: [Str]) -> List<Text> {
-  var game = Session(setup.numbered_race(number))
-  for line in lines { _ = game.reply(line) }
+  var game = numbered_game(number, lines)
   game.reply("hint")
 }
 
@@ -53,7 +50,7 @@ test "with no leaves, no toss is listed" {
 }
 
 test "nor is one on a gate that has shut" {
-  var race = Race(Island("H+1+M\n....."), herd_at(["C2"]), [:mill])
+  var race = short_race()
   east: Action = :move(:drive(:east))
   for action in [:move(:wait), :toss(at("C1")), east, east, east, :move(:wait)] { race.act(action) }
   expect race.herd.shuts(race.you.position.square, race.turn()) and best_tosses(race).is_empty()

@@ -1,7 +1,11 @@
+// What the tests share: races to play, ways to play them, and readers of what the game prints.
 import random
+import ./board
 import ./driving { Obstacle, Position }
 import ./island { Direction, Gate, Island, Square }
+import ./news
 import ./race { Action, Race, Side }
+import ./session { Session }
 import ./setup
 import ./tortoises { Herd, Tortoise }
 
@@ -9,6 +13,14 @@ pub fn at(name: Str) -> Square { Square.from_name(name) else panic("not a square
 
 // Each tortoise is named after its burrow.
 pub fn herd_at(burrows: [Str]) -> Herd { Herd(burrows.map(name => Tortoise(name, at(name)))) }
+
+// Both couriers go from the Harbour at A1, through the gate at C1, to the Mill at E1, and back.
+pub fn short_race() -> Race { Race(Island("H+1+M\n....."), herd_at(["C2"]), [:mill]) }
+
+// One straight lane, with the gate at F1 and the Mill at H1.
+pub fn lane_race(tortoise: Tortoise) -> Race {
+  Race(Island("H++++1+M\n........"), Herd([tortoise]), [:mill])
+}
 
 // A small race in which lures still matter. It takes at least 18 turns.
 pub fn ring_race() -> Race {
@@ -32,6 +44,35 @@ pub fn square_race() -> Race {
     H+4+O
     """
   Race(Island(chart), herd_at(["C2", "B3", "D3", "C4"]), [:mill, :fort, :orchard])
+}
+
+// The rival can gain nothing here by a toss, as long as both couriers keep together.
+pub fn lane_game() -> Session { Session(lane_race(Tortoise("F2", at("F2")))) }
+
+pub fn ring_game() -> Session { Session(ring_race()) }
+
+// The game after each of these lines has been typed.
+pub fn typed_in(take game: Session, lines: [Str]) -> Session {
+  for line in lines { _ = game.reply(line) }
+  game
+}
+
+pub fn is_over(game: Session) -> Bool { game.has_quit or game.history.race.outcome() is not none }
+
+// A numbered race, once each of these lines has been typed.
+pub fn numbered_game(number: Int, lines: [Str] = []) -> Session {
+  typed_in(Session(setup.numbered_race(number)), lines)
+}
+
+// What's printed after the news, once each of these lines has been typed in a numbered race.
+pub fn view_after(number: Int, lines: [Str]) -> List<Text> {
+  news.view(numbered_game(number, lines).history.race)
+}
+
+// What's printed on going back to the turn that this game is at.
+pub fn back_to(game: Session) -> List<Text> {
+  ["Back to turn {game.history.race.turn()}.", "", "Turn {game.history.race.turn()}"]
+    + board.show(game.history.race)
 }
 
 pub fn follow_route(race: Race, side: Side) -> Action { :move(race.route(side).first() else :wait) }
@@ -64,6 +105,17 @@ pub fn played_at_random(take race: Race, most_turns: Int, seed: Int) -> Race {
   }
 
   race
+}
+
+// The rival has spent its leaves, so the tortoises' plans will hold for the rest of the game.
+pub fn settled_game(number: Int) -> Session {
+  var race = race_under_way(number), rng = random.new(number)
+  while race.rival.leaves > 0 {
+    race.act(follow_route(race, :you))
+    race.act(:toss(any_leaf(race, edit rng))) catch _ { race.act(follow_route(race, :rival)) }
+  }
+
+  Session(race)
 }
 
 // Tries to drive onto the gate from the road beside it.
@@ -132,4 +184,22 @@ pub fn printed_sequel(screen: [Text]) -> Text {
   }
 
   "the rival {deed}, and you're {in_words(printed_standing(screen))}."
+}
+
+pub data Leg { line: Text, stop: Text, turn: Int, directions: Text, commands: List<Text> }
+
+// Reads a line such as "To the Mill by turn 17: east 2, wait 11, east 3."
+fn read_leg(line: Str) -> Leg? {
+  (stop, rest) = (try line.strip_prefix("To ")).cut_text(" by turn ")
+  (turn, runs) = (try rest).cut_text(": ")
+  commands = (try (try runs).strip_suffix(".")).split_text(", ").map(run => Text(run))
+  Leg { line, stop, turn: try turn.to_int(), directions: try runs, commands }
+}
+
+// Reads one side's directions from what `route` prints.
+pub fn printed_legs(take game: Session, side: Side) -> List<Leg> {
+  lines = game.reply("route")
+  divider = lines.find("The rival:") else panic("both routes are given")
+  directions = if side is :you { lines[1..divider] } else { lines[divider + 1..] }
+  directions.map(line => read_leg(line) else panic("not a line of directions"))
 }

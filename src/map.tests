@@ -1,11 +1,11 @@
 import ./helpers { at, herd_at }
 
-fn small_race() -> Race {
+fn two_gate_race() -> Race {
   Race(Island("H+1+M\n+...+\n++2++\n~...."), herd_at(["E4"]), [:mill])
 }
 
 test "roads join up, and the route to the next stop is doubled" {
-  expect draw(small_race()) == [
+  expect draw(two_gate_race()) == [
     "    A  B  C  D  E",
     " 1 Y+R════1════[M]",
     " 2  │  .  .  .  │",
@@ -15,7 +15,7 @@ test "roads join up, and the route to the next stop is doubled" {
 }
 
 test "leaves, a tortoise's way to them and a shut gate are shown" {
-  var race = small_race()
+  var race = two_gate_race()
   race.act(:toss(at("C1")))
   race.act(:toss(at("B2")))
   race.act(:move(:drive(:south)))

@@ -1,11 +1,9 @@
 import random
-import ./helpers { any_leaf, at, barred_turns, herd_at, race_under_way, read_turns }
+import ./helpers { any_leaf, at, barred_turns, herd_at, lane_race, race_under_way, read_turns }
 import ./island { Island }
 import ./tortoises { Herd, Tortoise }
 
-fn small_race() -> Race {
-  Race(Island("H++++1+M\n........"), Herd([Tortoise("Agatha", at("C2"))]), [:mill])
-}
+fn agathas_lane() -> Race { lane_race(Tortoise("Agatha", at("C2"))) }
 
 fn told(edit race: Race, action: Action) -> List<Text> {
   before = race
@@ -14,7 +12,7 @@ fn told(edit race: Race, action: Action) -> List<Text> {
 }
 
 test "a toss is told with its tortoise, its gates and its cost" {
-  var race = small_race()
+  var race = agathas_lane()
   expect told(edit race, :toss(at("F1"))) == [
     "Turn 1: You tossed a leaf to gate 1.",
     "  Agatha sets off for it, and reaches it on turn 14.",
@@ -31,7 +29,7 @@ test "a toss is told with its tortoise, its gates and its cost" {
 }
 
 test "the table of lures leaves out a gate that has a leaf" {
-  var race = small_race()
+  var race = agathas_lane()
   expect gate_lures(race) == [
     "Leaf on  Tortoise  Shut on turns  You           Rival",
     "gate 1   Agatha    13-23          1 turn later  no change",
@@ -42,7 +40,7 @@ test "the table of lures leaves out a gate that has a leaf" {
 }
 
 test "a gate is announced once, and says when it opens" {
-  var race = small_race(), announced = List<Text>()
+  var race = agathas_lane(), announced = List<Text>()
   race.act(:toss(at("F1")))
   while race.turn() < 20 {
     race.act(:move(:wait))
@@ -105,7 +103,7 @@ test "a closure that's over is left out of the news" {
 }
 
 test "deliveries and the result are told" {
-  var race = small_race(), lines = List<Text>()
+  var race = agathas_lane(), lines = List<Text>()
   race.act(:move(:wait))
   while of_outcome(race) is none {
     lines.append(told(edit race, :move(race.route(race.to_act())[0])))

@@ -1,13 +1,10 @@
 import random
-import ./helpers { any_leaf, at, follow_route, herd_at, square_race }
+import ./helpers { any_leaf, at, follow_route, short_race, square_race }
 import ./island { Direction }
 
 const east: Action = :move(:drive(:east))
 const west: Action = :move(:drive(:west))
 const wait: Action = :move(:wait)
-
-// Both couriers go from the Harbour at A1, through the gate at C1, to the Mill at E1, and back.
-fn small_race() -> Race { Race(Island("H+1+M\n....."), herd_at(["C2"]), [:mill]) }
 
 fn play(edit race: Race, turns: [(Action, Action)]) {
   for (yours, rivals) in turns {
@@ -17,7 +14,7 @@ fn play(edit race: Race, turns: [(Action, Action)]) {
 }
 
 test "couriers who finish on the same turn tie" {
-  var race = small_race()
+  var race = short_race()
   expect race.arrival(:you) == 8 and race.arrival(:rival) == 8
   play(edit race, List.filled(4, (east, east)) + List.filled(3, (west, west)))
   race.act(west)
@@ -33,14 +30,14 @@ test "couriers who finish on the same turn tie" {
 }
 
 test "the rival wins by finishing first" {
-  var race = small_race()
+  var race = short_race()
   play(edit race, List.filled(4, (wait, east)) + List.filled(4, (wait, west)))
   expect race.outcome() == :won(:rival)
   expect race.lead(:rival) == 8 and race.lead(:you) == -8
 }
 
 test "a toss takes a turn and a leaf, and can catch its own author" {
-  var race = small_race()
+  var race = short_race()
   race.act(:toss(at("C1")))
   expect race.you.leaves == 2 and race.rival.leaves == 3 and race.to_act() == :rival
   expect race.you.position.square == at("A1")
@@ -48,7 +45,7 @@ test "a toss takes a turn and a leaf, and can catch its own author" {
 }
 
 test "a leaf needs a free square that a tortoise can reach, and there are only three" {
-  var race = small_race()
+  var race = short_race()
   expect race.act(:toss(at("B1"))) fails Refusal.out_of_reach
   expect race.act(:toss(at("Z9"))) fails Refusal.out_of_reach
   expect race.act(:toss(at("C2"))) fails Refusal.tortoise_there
@@ -60,7 +57,7 @@ test "a leaf needs a free square that a tortoise can reach, and there are only t
 }
 
 test "a square is taken only while a tortoise or a leaf is on it" {
-  var race = small_race()
+  var race = short_race()
   play(edit race, [(:toss(at("A2")), wait)])  // It's on B2 on turn 5, and eats on turns 8 to 15.
   turn = each(2, 4, 5, 7, 8, 14, 15, 17, 18, 20, 21)
   while race.turn() < turn { play(edit race, [(wait, wait)]) }
@@ -83,7 +80,7 @@ test "a square is taken only while a tortoise or a leaf is on it" {
 }
 
 test "a courier can't stop to toss on a gate that has shut" {
-  var race = small_race()
+  var race = short_race()
   play(edit race, [(wait, :toss(at("C1"))), (east, wait), (east, wait)])
   expect race.act(:toss(at("A2"))) fails Refusal.barred(:shut_gate(_))
   race.act(east)
@@ -93,7 +90,7 @@ type Step = act(Move) | toss(Column, Bool)
 type Column = Int where 0 <= it <= 4
 
 test "whatever both sides do, no courier meets a tortoise" (steps: List<Step>) {
-  var race = small_race()
+  var race = short_race()
   for step in steps {
     action: Action = match step {
       :act(move) => :move(move)

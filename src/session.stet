@@ -8,7 +8,7 @@ import ./news
 import ./race { Race, Refusal }
 import ./texts
 
-pub type Session { history: History, pub readonly has_quit: Bool = false }
+pub type Session { pub readonly history: History, pub readonly has_quit: Bool = false }
 
 pub fn Session.new(take race: Race) -> Session {
   require race.to_act() == :you

@@ -1,36 +1,27 @@
 import random
 import ./driving { Move }
 import ./helpers {
-  any_leaf, at, barred_turns, follow_route, herd_at, played_at_random, printed_arrival,
-  printed_sequel, race_under_way, ring_race, square_race,
+  any_leaf, at, back_to, barred_turns, is_over, lane_game, numbered_game, played_at_random,
+  printed_arrival, printed_legs, printed_sequel, race_under_way, ring_game, settled_game,
+  square_race, typed_in, view_after,
 }
-import ./island { Island }
 import ./news { view }
-import ./setup
-
-fn Session.race(self) -> Race { @history.race }
-fn Session.is_over(self) -> Bool { @has_quit or @history.race.outcome() is not none }
-
-// The rival can gain nothing here by a toss, as long as both couriers keep together.
-fn small_game() -> Session {
-  Session(Race(Island("H++++1+M\n........"), herd_at(["F2"]), [:mill]))
-}
 
 test "Enter plays one turn, a count plays that many, and go plays until a delivery" {
-  var game = small_game()
+  var game = lane_game()
   expect game.reply("")[..2] == ["", "Turn 2"]
   expect game.reply("go 2")[..2] == ["", "Turn 4"]
   expect game.reply("go")[0] == "Turn 7: You delivered a parcel to the Mill."
   expect game.reply("go 99").last() == "A dead heat! The tortoises are declared the winners."
-  expect game.is_over()
+  expect is_over(game)
 }
 
 test "go stops just when help says" {
-  var game = Session(setup.numbered_race(8))
+  var game = numbered_game(8)
   help = game.reply("help")[0].words().list().join(" ")
   expect help.contains("until either courier delivers a parcel or gets home, or the rival tosses.")
   expect game.reply("go")[0] == "Turn 4: The rival tossed a leaf to gate 2."
-    and game.race().turn() == 5
+    and game.history.race.turn() == 5
   expect game.reply("go")[..3]
     == ["Turn 11: The rival delivered a parcel to the Fort.", "", "Turn 12"]
   expect game.reply("go")[..4] == [
@@ -42,13 +33,13 @@ test "go stops just when help says" {
 }
 
 test "help lists the commands for coaching and going back" {
-  var game = small_game()
+  var game = lane_game()
   name = each("hint", "undo", "back 12")
   expect game.reply("help")[0].lines().any(line => line.starts_with("{name} "))
 }
 
 test "map gives the key, and then the board again" {
-  var game = Session(setup.numbered_race(1))
+  var game = numbered_game(1)
   screen = game.reply("go 3")
   key = """
     YOU RIV  couriers (Y+R together)    [M]  a stop        ═══  your suggested route
@@ -59,7 +50,7 @@ test "map gives the key, and then the board again" {
 }
 
 test "each mistyped line is told what's wrong with it, and leaves nothing to undo" {
-  var game = Session(setup.numbered_race(5))
+  var game = numbered_game(5)
   for line in ["fly", "hint.", ".", "go, fly"] {
     expect game.reply(line) == ["I don't know that command. Type help for the list."]
   }
@@ -77,31 +68,28 @@ test "each mistyped line is told what's wrong with it, and leaves nothing to und
 }
 
 test "a long drive stops where the road does" {
-  var game = small_game()
+  var game = lane_game()
   expect game.reply("e 20").has("You stop after 7 turns. There's no road that way.")
-  expect game.race().turn() == 8
+  expect game.history.race.turn() == 8
 }
 
 test "a long drive stops when the rival tosses a leaf" {
-  var game = Session(setup.numbered_race(1))
+  var game = numbered_game(1)
   expect game.reply("go 50")[0] == "Turn 7: The rival tossed a leaf to gate 8."
-  expect game.race().turn() == 8
+  expect game.history.race.turn() == 8
 }
 
 test "a shut gate stops you, and the suggested route waits for it" {
-  var game = small_game()
-  _ = game.reply("toss 1")
-  _ = game.reply("e 4")
+  var game = typed_in(lane_game(), ["toss 1", "e 4"])
   expect game.reply("e") == ["Tortoises have right of way: gate 1 opens on turn 15."]
   _ = game.reply("go 9")
-  expect game.race().you.position.square == at("E1")
+  expect game.history.race.you.position.square == at("E1")
   _ = game.reply("")
-  expect game.race().you.position.square == at("F1")
+  expect game.history.race.you.position.square == at("F1")
 }
 
 test "the news ends with the race, though a gate is about to shut" {
-  var game = small_game()
-  _ = game.reply("go 11")
+  var game = typed_in(lane_game(), ["go 11"])
   expect game.reply("toss 1").has("  Gate 1 is shut on turns 15-25.")
   expect game.reply("go") == [
     "Turn 14: The rival got home to the Harbour.",
@@ -111,7 +99,7 @@ test "the news ends with the race, though a gate is about to shut" {
 }
 
 test "mistakes, refusals and questions cost nothing" {
-  var game = small_game()
+  var game = lane_game()
   line = each(
     "fly",
     "e 0",
@@ -139,11 +127,11 @@ test "mistakes, refusals and questions cost nothing" {
     "e,",
   )
   expect not game.reply(line).is_empty()
-  expect game == small_game()
+  expect game == lane_game()
 }
 
 test "a preview says just what the toss then does" {
-  var game = Session(setup.numbered_race(3))
+  var game = numbered_game(3)
   target = each("1", "5", "9", "k6")
   preview = game.reply("try {target}")
   tossed = game.reply("toss {target}")
@@ -153,8 +141,8 @@ test "a preview says just what the toss then does" {
 
 test "a preview's sequel is what then happens, in a race that's under way" (number: Int) {
   var game = Session(race_under_way(number)), rng = random.new(number)
-  leaf = any_leaf(game.race(), edit rng)
-  is_allowed = game.race().after(:toss(leaf)) is not none
+  leaf = any_leaf(game.history.race, edit rng)
+  is_allowed = game.history.race.after(:toss(leaf)) is not none
   preview = game.reply("try {leaf}")
   tossed = game.reply("toss {leaf}")
   if is_allowed {
@@ -165,7 +153,7 @@ test "a preview's sequel is what then happens, in a race that's under way" (numb
 }
 
 test "a preview warns when the rival would spoil the lure" {
-  var game = Session(setup.numbered_race(27))
+  var game = numbered_game(27)
   expect game.reply("try 1") == [
     "If you toss a leaf to gate 1 now:",
     "  Basil sets off for it, and reaches it on turn 47.",
@@ -183,14 +171,13 @@ test "a preview warns when the rival would spoil the lure" {
 }
 
 test "a sequel in which the rival gets home has the result's margin" {
-  var game = small_game()
-  _ = game.reply("go 13")
+  var game = typed_in(lane_game(), ["go 13"])
   expect game.reply("try a2").last() == "  Then the rival doesn't toss, and you're 1 turn behind."
   expect game.reply("toss a2").last() == "The rival wins by 1 turn. The tortoises had a lovely day."
 }
 
 test "plain try compares a leaf on each gate that's free" {
-  var game = Session(setup.numbered_race(11))
+  var game = numbered_game(11)
   expect game.reply("try").join("\n") == """
     Leaf on  Tortoise  Shut on turns  You            Rival
     gate 1   Agatha    16-26          1 turn later   no change
@@ -219,7 +206,7 @@ test "plain try compares a leaf on each gate that's free" {
 }
 
 test "a preview and its toss both tell of a closure that's called off" {
-  var game = typed_in(Session(setup.numbered_race(11)), ["toss 1"])
+  var game = numbered_game(11, ["toss 1"])
   effects: List<Text> = [
     "  Clover turns aside for it, and reaches it on turn 18.",
     "  Gate 6 is shut on turns 33-36 and 82-85.",
@@ -236,32 +223,26 @@ test "a preview and its toss both tell of a closure that's called off" {
 }
 
 test "with no leaves, a preview is refused as a toss is" {
-  var game = typed_in(Session(setup.numbered_race(7)), ["toss G3", "toss N5", "toss 9"])
+  var game = numbered_game(7, ["toss G3", "toss N5", "toss 9"])
   for line in ["try", "try 1", "toss 1"] {
     expect game.reply(line) == ["You have no lettuce left."]
   }
 }
 
-// What's printed on going back to the turn that this game is at.
-fn back_to(game: Session) -> List<Text> {
-  ["Back to turn {game.race().turn()}.", "", "Turn {game.race().turn()}"] + board.show(game.race())
-}
-
 test "undo takes back a toss and the rival's answer, whatever was asked or refused since" {
-  start = Session(setup.numbered_race(27))
+  start = numbered_game(27)
   var game = copy start
   tossed = game.reply("toss 1")
-  for line in ["try 5", "route", "hint", "n", "back 2"] { _ = game.reply(line) }
+  game = typed_in(game, ["try 5", "route", "hint", "n", "back 2"])
   expect game.reply("undo") == back_to(start) and game == start
   expect game.reply("undo") == ["There's nothing to undo."]
   expect game.reply("toss 1") == tossed
 }
 
 test "back goes into the middle of a command, and undo then goes to where that began" {
-  start = Session(setup.numbered_race(5))
-  var game = copy start, fourth = copy start
-  _ = fourth.reply("go 3")
-  for line in ["go 6", "wait 3"] { _ = game.reply(line) }
+  start = numbered_game(5)
+  fourth = typed_in(start, ["go 3"])
+  var game = typed_in(start, ["go 6", "wait 3"])
   for line in ["back 10", "back 0", "back -1", "back"] {
     expect game.reply(line) == ["Give a turn that has been played, as in back 12."]
   }
@@ -273,31 +254,18 @@ test "back goes into the middle of a command, and undo then goes to where that b
 }
 
 test "after going back to a command's first turn, undo takes back the command before" {
-  var game = small_game()
-  for line in ["go 2", "wait 3", "e 20"] { _ = game.reply(line) }
+  var game = typed_in(lane_game(), ["go 2", "wait 3", "e 20"])
   expect game.reply("back 6")[0] == "Back to turn 6."
   expect game.reply("undo")[0] == "Back to turn 3."
 }
 
 test "a command that's cut short by the road is taken back whole, and so is each Enter" {
-  var game = small_game()
-  for line in ["", "", "e 20"] { _ = game.reply(line) }
+  var game = typed_in(lane_game(), ["", "", "e 20"])
   for turn in [3, 2, 1] { expect game.reply("undo")[0] == "Back to turn {turn}." }
 }
 
-// The game after each of these lines has been typed.
-fn typed_in(take game: Session, lines: [Str]) -> Session {
-  for line in lines { _ = game.reply(line) }
-  game
-}
-
-// What's printed after the news, once each of these lines has been typed in a numbered race.
-fn view_after(number: Int, lines: [Str]) -> List<Text> {
-  view(typed_in(Session(setup.numbered_race(number)), lines).race())
-}
-
 test "the board's directions can be pasted, and one undo takes them back" {
-  start = Session(setup.numbered_race(6))
+  start = numbered_game(6)
   var game = copy start
   directions = "west 2, south 1, west 6, north 3, west 2."
   expect game.opening().last() == "To the Orchard by turn 14: {directions}"
@@ -308,7 +276,7 @@ test "the board's directions can be pasted, and one undo takes them back" {
 }
 
 test "pasted directions stop when the rival tosses, and the next line starts afresh" {
-  var game = Session(setup.numbered_race(7))
+  var game = numbered_game(7)
   expect game.reply("east 3, north 9, east 3.")
     == [
       "Turn 5: The rival tossed a leaf to gate 5.",
@@ -318,31 +286,31 @@ test "pasted directions stop when the rival tosses, and the next line starts afr
       "  You get home: 6 turns later. The rival: 1 turn later.",
     ] + view_after(7, ["e 3", "n 2"])
   expect game.reply("n, go 2") == view_after(7, ["e 3", "n 2", "n", "go 2"])
-  expect game.race().turn() == 9
+  expect game.history.race.turn() == 9
 }
 
 test "help's example of a line with several parts can be played" {
-  var game = small_game()
+  var game = lane_game()
   expect game.reply("help")[0].lines().any(line => line.starts_with("e 2, toss 5, go "))
-  game = Session(setup.numbered_race(9))
+  game = numbered_game(9)
   expect game.reply("e 2, toss 5, go")[0] == "Turn 3: You tossed a leaf to gate 5."
 }
 
 test "a plain go ends at its delivery, the next part follows, and back goes into the line" {
-  start = Session(setup.numbered_race(5))
+  start = numbered_game(5)
   var game = copy start
   expect game.reply("go,go , WAIT 2,Go 3")
     == [
       "Turn 14: The rival delivered a parcel to the Orchard.",
       "Turn 17: You delivered a parcel to the Lighthouse.",
     ] + view_after(5, ["go", "go", "wait 2", "go 3"])
-  expect game.race().turn() == 23
+  expect game.history.race.turn() == 23
   expect game.reply("back 16") == back_to(typed_in(start, ["go 15"]))
   expect game.reply("undo") == back_to(start) and game == start
 }
 
 test "a barred way drops the rest of the line, and the turns of all its parts are counted" {
-  start = Session(setup.numbered_race(9))
+  start = numbered_game(9)
   var game = copy start
   expect game.reply(each("e 2, wait, e 4, n 2", "e 2, wait, e, e, n 2"))
     == ["You stop after 4 turns. There's no road that way."] + view_after(9, ["e 2", "wait", "e"])
@@ -350,16 +318,16 @@ test "a barred way drops the rest of the line, and the turns of all its parts ar
 }
 
 test "a shut gate stops a line too, and the toss that's dropped isn't judged" {
-  var game = small_game()
+  var game = lane_game()
   stop = "You stop after 5 turns. Tortoises have right of way: gate 1 opens on turn 15."
   line = each("toss 1, e 4, e, w", "toss 1, e 4, e, toss a1")
-  expect game.reply(line).ends_with([stop] + view(game.race()))
-  expect game.race().turn() == 6
-  expect game.reply("undo") == back_to(small_game()) and game == small_game()
+  expect game.reply(line).ends_with([stop] + view(game.history.race))
+  expect game.history.race.turn() == 6
+  expect game.reply("undo") == back_to(lane_game()) and game == lane_game()
 }
 
 test "a shut gate ahead refuses a line's first turn, stops a later one, and can be waited out" {
-  start = typed_in(Session(setup.numbered_race(3)), ["go 99", "go 99"])
+  start = numbered_game(3, ["go 99", "go 99"])
   var game = copy start
   reason = "Tortoises have right of way: gate 3 opens on turn 26."
   expect game.reply("s") == [reason]
@@ -377,7 +345,7 @@ fn expect_refused_whole(edit game: Session, line: Str, turn: Int, reason: Str) {
 }
 
 test "a refused toss doesn't cost the start of its line" {
-  var game = Session(setup.numbered_race(5))
+  var game = numbered_game(5)
   reason = "A leaf has to land on the grass or on a gate."
   expect_refused_whole(edit game, "toss 1, toss Z9, go", 2, reason)
   expect_refused_whole(edit game, "go 5, toss A1, go", 6, reason)
@@ -391,12 +359,12 @@ test "a line that's refused for a toss says why" {
     ("toss a2, toss a2, e", 2, "There's a leaf on that square already."),
     ("toss a2, toss b2, toss c2, toss d2, e", 4, "You have no lettuce left."),
   )
-  var game = small_game()
+  var game = lane_game()
   expect_refused_whole(edit game, line, turn, reason)
 }
 
 test "a toss is judged on its own turn, and undo then takes back the last good command" {
-  start = Session(setup.numbered_race(5))
+  start = numbered_game(5)
   var game = typed_in(start, ["go 2"])
   for (line, turn, reason) in [
     ("toss 1, go 3, toss 1", 7, "There's a leaf on that square already."),
@@ -411,7 +379,7 @@ test "a toss is judged on its own turn, and undo then takes back the last good c
 }
 
 test "a toss from a shut gate refuses its line, but a toss that's dropped isn't judged" {
-  var game = Session(setup.numbered_race(2))
+  var game = numbered_game(2)
   screen = game.reply("go 5, toss A1")
   expect screen[0] == "Turn 1: The rival tossed a leaf to gate 8."
   expect screen.ends_with(view_after(2, [""]))
@@ -426,13 +394,13 @@ test "a toss from a shut gate refuses its line, but a toss that's dropped isn't 
 }
 
 test "nor is a toss after the finish" {
-  var game = small_game()
+  var game = lane_game()
   expect game.reply("go 99, toss a1").last()
     == "A dead heat! The tortoises are declared the winners."
 }
 
 test "the rival's toss drops the rest of the line, even on a part's last turn" {
-  var game = Session(setup.numbered_race(6))
+  var game = numbered_game(6)
   expect game.reply("toss P3, w 2, toss 1, go 3")
     == [
       "Turn 1: You tossed a leaf to P3.",
@@ -451,10 +419,10 @@ test "the rival's toss drops the rest of the line, even on a part's last turn" {
 }
 
 test "a race is won in four lines, and the finish drops the rest of the last" {
-  var game = Session(setup.numbered_race(27))
+  var game = numbered_game(27)
   for (line, turn) in [("toss 1, go", 2), ("", 3), ("go 28, toss gate 5", 32)] {
     _ = game.reply(line)
-    expect game.race().turn() == turn
+    expect game.history.race.turn() == turn
   }
 
   before = game
@@ -480,20 +448,16 @@ test "a race is won in four lines, and the finish drops the rest of the last" {
 }
 
 test "only moves and tosses can share a line" {
-  var game = Session(setup.numbered_race(5))
+  var game = numbered_game(5)
   for line in ["hint, go", ", w"] {
     expect game.reply(line) == ["Only moves and tosses can share a line."]
   }
 
   expect game.reply("undo") == ["There's nothing to undo."]
-  expect game.reply("West 2.") == view_after(5, ["w 2"]) and game.race().turn() == 3
+  expect game.reply("West 2.") == view_after(5, ["w 2"]) and game.history.race.turn() == 3
 }
 
-fn finished_game() -> Session {
-  var game = small_game()
-  _ = game.reply("go 99")
-  game
-}
+fn finished_game() -> Session { typed_in(lane_game(), ["go 99"]) }
 
 test "after the finish, the race's own commands are refused" {
   var game = finished_game()
@@ -516,7 +480,7 @@ test "after the finish, the race's own commands are refused" {
 }
 
 test "after the finish, help, rules and mistyped lines get their usual answers" {
-  var game = finished_game(), racing = small_game()
+  var game = finished_game(), racing = lane_game()
   line = each("help", "?", "rules", "fly", "go 0", "toss", "try 9", "back", "back 15", "undo, go")
   expect game.reply(line) == racing.reply(line) and game == finished_game()
 }
@@ -530,7 +494,7 @@ test "the last turn of a race can be played again" {
 }
 
 test "a race that's lost is lost the same way after going back" {
-  var game = typed_in(Session(setup.numbered_race(9)), ["go 99"])
+  var game = numbered_game(9, ["go 99"])
   last_toss = game.reply("go 99")
   expect game.reply("go 99") == [
     "Turn 62: The rival delivered a parcel to the Fort.",
@@ -549,57 +513,33 @@ test "a race that's lost is lost the same way after going back" {
   expect again[0] == "Turn 52: The rival tossed a leaf to gate 6." and last_toss.ends_with(again)
 }
 
-// The rival has spent its leaves, so the tortoises' plans will hold for the rest of the game.
-fn settled_game(number: Int) -> Session {
-  var race = race_under_way(number), rng = random.new(number)
-  while race.rival.leaves > 0 {
-    race.act(follow_route(race, :you))
-    race.act(:toss(any_leaf(race, edit rng))) catch _ { race.act(follow_route(race, :rival)) }
-  }
-
-  Session(race)
-}
-
-data Leg { stop: Text, turn: Int, directions: Text, commands: List<Text> }
-
-// Reads a line such as "To the Mill by turn 17: east 2, wait 11, east 3."
-fn read_leg(line: Str) -> Leg? {
-  (stop, rest) = (try line.strip_prefix("To ")).cut_text(" by turn ")
-  (turn, runs) = (try rest).cut_text(": ")
-  commands = (try (try runs).strip_suffix(".")).split_text(", ").map(run => Text(run))
-  Leg { stop, turn: try turn.to_int(), directions: try runs, commands }
-}
-
 type Driver = type_directions | paste_directions | press_enter
 
 fn expect_stops_as_printed(take game: Session, driver: Driver) {
   screen = game.reply("map")
-  routes = game.reply("route")
-  divider = routes.find("The rival:") else panic("both routes are given")
-  directions = routes[1..divider]
-  legs = directions.map(line => read_leg(line) else panic("not a line of directions"))
-  stops = game.race().you.stops[game.race().you.position.stops_made..]
+  legs = printed_legs(game, :you)
+  stops = game.history.race.you.stops[game.history.race.you.position.stops_made..]
   expect legs.map(leg => leg.stop) == stops.map(stop => "the {stop.title}")
-  expect screen.last() == directions[0]
+  expect screen.last() == legs[0].line
 
   home = printed_arrival(screen, "You")
   rival_home = printed_arrival(screen, "Rival")
-  rival_legs = routes[divider + 1..].filter_map(read_leg)
+  rival_legs = printed_legs(game, :rival)
   expect legs.last()?.turn == home and rival_legs.last()?.turn == rival_home
 
   commands: List<Text> = match driver {
     :type_directions => legs.flat_map(leg => leg.commands)
     :paste_directions => legs.map(leg => leg.directions)
-    :press_enter => List.filled(home - game.race().turn() + 1, Text(""))
+    :press_enter => List.filled(home - game.history.race.turn() + 1, Text(""))
   }
 
   var told = List<Text>()
   for command in commands {
-    if not game.is_over() { told.append(game.reply(command)) }
+    if not is_over(game) { told.append(game.reply(command)) }
   }
 
   // The game ends when either courier gets home.
-  expect game.is_over() and game.race().turn() == min(home, rival_home) + 1
+  expect is_over(game) and game.history.race.turn() == min(home, rival_home) + 1
   for (who, side_legs, last) in [("You", legs, home), ("The rival", rival_legs, rival_home)] {
     for leg in side_legs {
       deed = if leg.turn == last { "got home to" } else { "delivered a parcel to" }
@@ -636,7 +576,7 @@ fn shown_route(screen: [Text]) -> (Text, Text) {
 const on_to_the_orchard = "west 3, south 2, west 5, south 3, west 3, south 2, west 5."
 
 test "go drives the directions that were just printed" {
-  var game = typed_in(Session(setup.numbered_race(2)), ["go"])
+  var game = numbered_game(2, ["go"])
   expect shown_route(game.reply("go"))
     == (
       "- 26,58 16 31,53 - 73 39,45 - 78",
@@ -656,7 +596,7 @@ test "go drives the directions that were just printed" {
 }
 
 test "typing the route's own moves keeps it, and so does going back" {
-  var game = typed_in(Session(setup.numbered_race(2)), ["go", "go"])
+  var game = numbered_game(2, ["go", "go"])
   screen = game.reply("north 3")
   directions = "To the Orchard by turn 42: west 2, north 4, {on_to_the_orchard}"
   expect shown_route(screen) == ("- 26,58 16 31,53 - 73 39,45 - 78", directions)
@@ -683,7 +623,7 @@ test "typing the route's own moves keeps it, and so does going back" {
 }
 
 test "another move or a toss has the route chosen afresh, and undo brings back the old one" {
-  var game = typed_in(Session(setup.numbered_race(2)), ["go", "go 12"])
+  var game = numbered_game(2, ["go", "go 12"])
   expect shown_route(game.reply(each("wait", "toss 1")))
     == (
       "- 58 - 53 - 73 45 21 26,78",
@@ -694,7 +634,7 @@ test "another move or a toss has the route chosen afresh, and undo brings back t
 }
 
 test "the route that's chosen after both sides have tossed is kept too" {
-  var game = typed_in(Session(setup.numbered_race(14)), ["toss 1"])
+  var game = numbered_game(14, ["toss 1"])
   for (line, due, moves) in [
     ("go 26", "- 41 31 46 - - 54 - -", "north 1, west 2, north 4"),
     ("", "- 41 31 46 - - 54 - -", "west 2, north 4"),
@@ -706,10 +646,8 @@ test "the route that's chosen after both sides have tossed is kept too" {
 }
 
 // Your directions all the way home, as `route` prints them, with a word for each turn.
-fn printed_moves(take game: Session) -> List<Text> {
-  lines = game.reply("route")
-  legs = lines[..lines.find("The rival:") else panic("both routes are given")].filter_map(read_leg)
-  legs.flat_map(leg => leg.commands).flat_map(run => {
+fn printed_moves(game: Session) -> List<Text> {
+  printed_legs(game, :you).flat_map(leg => leg.commands).flat_map(run => {
     (name, count) = run.cut(' ')
     List.filled(count?.to_int() else panic("a run has a count"), Text(name))
   })
@@ -717,8 +655,8 @@ fn printed_moves(take game: Session) -> List<Text> {
 
 test "until someone tosses, the directions are the rest of those that I follow" (seed: Int) {
   var game = Session(played_at_random(square_race(), 8, seed)), rng = random.new(seed)
-  while not game.is_over() {
-    before = game.race()
+  while not is_over(game) {
+    before = game.history.race
     shown = printed_moves(game)
     count = rng.between(1, min(3, shown.size))
     _ = game.reply(match rng.below(3) {
@@ -727,8 +665,8 @@ test "until someone tosses, the directions are the rest of those that I follow" 
       else => shown[..count].join(", ")
     })
 
-    if not game.is_over() and game.race().rival.leaves == before.rival.leaves {
-      expect printed_moves(game) == shown[game.race().turn() - before.turn()..]
+    if not is_over(game) and game.history.race.rival.leaves == before.rival.leaves {
+      expect printed_moves(game) == shown[game.history.race.turn() - before.turn()..]
     }
   }
 }
@@ -741,8 +679,8 @@ fn read_date(line: Str) -> Int? {
 
 test "all news is of turns that are played, and tells of each gate as it shuts" (number: Int) {
   var game = settled_game(number), told = List<Text>()
-  start = game.race()
-  while not game.is_over() { told.append(game.reply("go")) }
+  start = game.history.race
+  while not is_over(game) { told.append(game.reply("go")) }
 
   last_turn = min(start.arrival(:you), start.arrival(:rival))
   for turn in told.filter_map(read_date) { expect start.turn() <= turn <= last_turn }
@@ -780,12 +718,12 @@ test "whatever is typed, the race ends, and the forecast holds until the next to
   inputs: [Input; 10],
 ) {
   set_time_limit(120s)
-  var game = Session(setup.numbered_race(number))
+  var game = numbered_game(number)
   for line in inputs.map(spelled) + List.filled(12, Text("go")) {
-    if game.is_over() { break }
-    before = game.race()
+    if is_over(game) { break }
+    before = game.history.race
     _ = game.reply(line)
-    after = game.race()
+    after = game.history.race
     if after.turn() == before.turn() { expect after == before }
     if after.you.leaves == before.you.leaves and after.rival.leaves == before.rival.leaves {
       expect after.herd == before.herd and after.arrival(:rival) == before.arrival(:rival)
@@ -793,7 +731,7 @@ test "whatever is typed, the race ends, and the forecast holds until the next to
     }
   }
 
-  expect game.is_over()
+  expect is_over(game)
 }
 
 type Step = play(Input) | hint | undo | back(Count)
@@ -812,17 +750,15 @@ fn replayed(history: [Played]) -> Session {
   game
 }
 
-fn ring_game() -> Session { Session(ring_race()) }
-
 test "going back is the same as never having played what's taken back" (steps: [Step; 12]) {
   var game = ring_game(), history = List<Played>()
   for step in steps {
-    turn = game.race().turn()
+    turn = game.history.race.turn()
     match step {
       :play(:junk(text)) => _ = game.reply("fly {text}")
       :play(input) => {
         _ = game.reply(spelled(input))
-        turns = game.race().turn() - turn
+        turns = game.history.race.turn() - turn
         if turns > 0 { history.push(Played { line: spelled(input), turns }) }
       }
       :hint => _ = game.reply("hint")
@@ -874,64 +810,65 @@ data Telling { screen: List<Text>, races: List<Race>, is_cut_short: Bool }
 
 // The model of a line types one turn at a time, and goes by the printed news.
 fn told_turn_by_turn(take game: Session, pieces: [Piece]) -> Telling {
-  var told = List<Text>(), races: List<Race> = [game.race()]
+  var told = List<Text>(), races: List<Race> = [game.history.race]
   for piece in pieces {
     var played = 0
     while played != piece.turns {
-      if game.is_over() or told.any(line => line.contains("The rival tossed")) {
-        return Telling { screen: told + view(game.race()), races, is_cut_short: true }
+      if is_over(game) or told.any(line => line.contains("The rival tossed")) {
+        return Telling { screen: told + view(game.history.race), races, is_cut_short: true }
       }
 
       screen = game.reply(piece.one_turn)
       if screen is [reason] {
         if piece.one_turn.starts_with("toss") and races.size > 1 {
-          warning = "The toss on turn {game.race().turn()} would be refused, so nothing is played."
+          warning =
+            "The toss on turn {game.history.race.turn()} would be refused, so nothing is played."
           return Telling { screen: [warning, reason], races: races[..1], is_cut_short: true }
         }
 
         stop = "You stop after {(races.size - 1).with_noun("turn", "turns")}. {reason}"
-        whole = if races.size == 1 { screen } else { told + [stop] + view(game.race()) }
+        whole = if races.size == 1 { screen } else { told + [stop] + view(game.history.race) }
         return Telling { screen: whole, races, is_cut_short: true }
       }
 
       events = screen[..screen.find("") else panic("a blank line follows the news")]
       told.extend(events)
-      races.push(game.race())
+      races.push(game.history.race)
       played += 1
       if piece.turns is none and events.any(line => line.contains("delivered")) { break }
     }
   }
 
-  Telling { screen: told + view(game.race()), races, is_cut_short: false }
+  Telling { screen: told + view(game.history.race), races, is_cut_short: false }
 }
 
 // Plays a random line, checks it against the model, and checks going back from it.
 fn expect_line_as_modeled(edit game: Session, edit rng: random.Rng) {
   start = game
   var pieces = List<Piece>()
-  for _ in 0..rng.between(2, 5) { pieces.push(any_piece(start.race(), edit rng)) }
+  for _ in 0..rng.between(2, 5) { pieces.push(any_piece(start.history.race, edit rng)) }
   model = told_turn_by_turn(start, pieces)
   expect game.reply(pieces.map(piece => piece.text).join(", ")) == model.screen
-  expect game.race() == model.races.last()
+  expect game.history.race == model.races.last()
   if not model.is_cut_short {
-    expect game.race() == typed_in(start, pieces.map(piece => piece.text[..])).race()
+    expect game.history.race == typed_in(start, pieces.map(piece => piece.text[..])).history.race
   }
 
   expect start == if model.races.size == 1 { game } else { typed_in(game, ["undo"]) }
   for index in 1..model.races.size - 1 {
     inside = typed_in(game, ["back {model.races[index].turn()}"])
-    expect inside.race() == model.races[index] and typed_in(inside, ["undo"]) == start
+    expect inside.history.race == model.races[index] and typed_in(inside, ["undo"]) == start
   }
 }
 
 test "a line plays and tells what its turns would, and one undo takes it back" (seed: Int) {
   var game = ring_game(), rng = random.new(seed)
   for _ in 0..6 {
-    if not game.is_over() { expect_line_as_modeled(edit game, edit rng) }
+    if not is_over(game) { expect_line_as_modeled(edit game, edit rng) }
   }
 }
 
 test "so does a line on the real island, once the rival has no leaves" (number: Int) {
   var game = settled_game(number), rng = random.new(number)
-  if not game.is_over() { expect_line_as_modeled(edit game, edit rng) }
+  if not is_over(game) { expect_line_as_modeled(edit game, edit rng) }
 }

@@ -1,8 +1,7 @@
-import ./session { Session }
-import ./setup
+import ./helpers { numbered_game }
 
 fn answer_to(line: Str) -> Text {
-  var game = Session(setup.numbered_race(1))
+  var game = numbered_game(1)
   game.reply(line).join("\n")
 }
 
