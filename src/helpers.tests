@@ -90,18 +90,27 @@ pub fn race_under_way(number: Int) -> Race {
   played_at_random(setup.numbered_race(number), 35, number)
 }
 
-// Both sides toss and stray at random.
+// What a side may do in place of following its route.
+pub type Whim = toss | stray | wait
+
+// An action for the side that's to act, which may be refused. Each whim that's listed has one
+// chance in `odds`.
+pub fn any_action(race: Race, whims: [Whim], odds: Int, edit rng: random.Rng) -> Action {
+  match whims.get(rng.below(odds)) {
+    some(:toss) => :toss(any_leaf(race, edit rng))
+    some(:stray) => :move(:drive(Direction.all[rng.below(4)]))
+    some(:wait) => :move(:wait)
+    none => follow_route(race, race.to_act())
+  }
+}
+
+// Both sides toss and stray at random. Some tests name a seed for the race that it gives, so a
+// change to these draws would change what they test.
 pub fn played_at_random(take race: Race, most_turns: Int, seed: Int) -> Race {
   var rng = random.new(seed)
   for _ in 0..2 * rng.between(0, most_turns) {
-    planned = follow_route(race, race.to_act())
-    action: Action = match rng.below(8) {
-      0 => :toss(any_leaf(race, edit rng))
-      1 => :move(:drive(Direction.all[rng.below(4)]))
-      else => planned
-    }
-
-    race.act(action) catch _ { race.act(planned) }
+    action = any_action(race, [:toss, :stray], odds: 8, edit rng)
+    race.act(action) catch _ { race.act(follow_route(race, race.to_act())) }
   }
 
   race
@@ -116,6 +125,35 @@ pub fn settled_game(number: Int) -> Session {
   }
 
   Session(race)
+}
+
+// One part of a line: its text, a line that plays just one turn of it, and its count, if it has
+// one.
+pub data Piece { text: Text, one_turn: Text, turns: Int? }
+
+// Most steering is soon barred, so it's the rarest.
+pub fn any_piece(race: Race, most_turns: Int, edit rng: random.Rng) -> Piece {
+  turns = rng.between(1, most_turns)
+  way = ["n", "e", "s", "w"][rng.below(4)]
+  toss = "toss {any_leaf(race, edit rng)}"
+  match rng.below(8) {
+    0 => Piece { text: "{way} {turns}", one_turn: way, turns }
+    1 => Piece { text: "wait {turns}", one_turn: "wait", turns }
+    2 | 3 => Piece { text: toss, one_turn: toss, turns: 1 }
+    4 | 5 => Piece { text: "go {turns}", one_turn: "", turns }
+    else => Piece { text: "go", one_turn: "", turns: none }
+  }
+}
+
+// A piece, or else a question, the junk, or a toss at a gate or a square that may not be there.
+pub fn any_line(race: Race, junk: Str, edit rng: random.Rng) -> Text {
+  match rng.below(8) {
+    0 => "try"
+    1 => junk
+    2 => "toss {rng.between(1, 9)}"
+    3 => "toss {Square { column: rng.below(21), row: rng.below(13) }}"
+    else => any_piece(race, most_turns: 9, edit rng).text
+  }
 }
 
 // Tries to drive onto the gate from the road beside it.

@@ -1,6 +1,5 @@
 import random
-import ./helpers { any_leaf, at, follow_route, short_race, square_race }
-import ./island { Direction }
+import ./helpers { any_action, at, follow_route, short_race, square_race }
 
 const east: Action = :move(:drive(:east))
 const west: Action = :move(:drive(:west))
@@ -116,13 +115,7 @@ test "your route is chosen afresh just when someone tosses or you steer off it" 
     side = race.to_act()
     shown = race.route(:you)
     planned = follow_route(race, side)
-    action: Action = match rng.below(12) {
-      0 | 1 => :toss(any_leaf(race, edit rng))
-      2 => :move(:drive(Direction.all[rng.below(4)]))
-      3 => wait
-      else => planned
-    }
-
+    action = any_action(race, [:toss, :toss, :stray, :wait], odds: 12, edit rng)
     race.act(action) catch _ { continue }
     if action is :move(_) and side is :rival {
       expect race.route(:you) == shown

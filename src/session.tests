@@ -1,9 +1,8 @@
 import random
-import ./driving { Move }
 import ./helpers {
-  any_leaf, at, back_to, barred_turns, is_over, lane_game, numbered_game, played_at_random,
-  printed_arrival, printed_legs, printed_sequel, race_under_way, ring_game, settled_game,
-  square_race, typed_in, view_after,
+  Piece, any_leaf, any_line, any_piece, at, back_to, barred_turns, is_over, lane_game,
+  numbered_game, played_at_random, printed_arrival, printed_legs, printed_sequel, race_under_way,
+  ring_game, settled_game, square_race, typed_in, view_after,
 }
 import ./news { view }
 
@@ -691,35 +690,15 @@ test "all news is of turns that are played, and tells of each gate as it shuts" 
   }
 }
 
-type Count = Int where 1 <= it <= 9
-
-type Input =
-  | go(Count)
-  | steer(Move, Count)
-  | toss_at_gate(Count)
-  | toss_near(Count, Count)
-  | ask
-  | junk(Text)
-
-fn spelled(input: Input) -> Text {
-  match input {
-    :go(count) => "go {count}"
-    :steer(:drive(direction), count) => "{direction.name} {count}"
-    :steer(:wait, count) => "wait {count}"
-    :toss_at_gate(gate) => "toss {gate}"
-    :toss_near(across, down) => "toss {Char(u8('a' + 2 * across))}{down + 2}"
-    :ask => "try"
-    :junk(text) => text
-  }
-}
-
 test "whatever is typed, the race ends, and the forecast holds until the next toss" (
   number: u8,
-  inputs: [Input; 10],
+  seed: Int,
+  junk: [Text; 10],
 ) {
   set_time_limit(120s)
-  var game = numbered_game(number)
-  for line in inputs.map(spelled) + List.filled(12, Text("go")) {
+  var game = numbered_game(number), rng = random.new(seed)
+  drawn = junk.map(text => any_line(game.history.race, text, edit rng))
+  for line in drawn + List.filled(12, Text("go")) {
     if is_over(game) { break }
     before = game.history.race
     _ = game.reply(line)
@@ -734,40 +713,35 @@ test "whatever is typed, the race ends, and the forecast holds until the next to
   expect is_over(game)
 }
 
-type Step = play(Input) | hint | undo | back(Count)
-
 // The model keeps just the commands that stand, each with the turns that it played, and gets the
 // race by playing them again in a new game.
 data Played { line: Text, turns: Int }
 
-fn replayed(history: [Played]) -> Session {
-  var game = ring_game()
-  for played in history {
-    words = played.line.words().list()
-    _ = game.reply(if words[0] == "toss" { played.line } else { "{words[0]} {played.turns}" })
-  }
+fn replayed(commands: [Played]) -> Session {
+  lines: List<Text> = commands.map(played => {
+    word = played.line.words().list()[0]
+    if word == "toss" { played.line } else { "{word} {played.turns}" }
+  })
 
-  game
+  typed_in(ring_game(), lines.map(line => line[..]))
 }
 
-test "going back is the same as never having played what's taken back" (steps: [Step; 12]) {
-  var game = ring_game(), history = List<Played>()
-  for step in steps {
+test "going back is the same as never having played what's taken back" (
+  seed: Int,
+  junk: [Text; 12],
+) {
+  var game = ring_game(), commands = List<Played>(), rng = random.new(seed)
+  for text in junk {
     turn = game.history.race.turn()
-    match step {
-      :play(:junk(text)) => _ = game.reply("fly {text}")
-      :play(input) => {
-        _ = game.reply(spelled(input))
-        turns = game.history.race.turn() - turn
-        if turns > 0 { history.push(Played { line: spelled(input), turns }) }
-      }
-      :hint => _ = game.reply("hint")
-      :undo => {
+    match rng.below(6) {
+      0 => _ = game.reply("hint")
+      1 => {
         screen = game.reply("undo")
-        had_played = history.pop() is not none
+        had_played = commands.pop() is not none
         expect screen == if had_played { back_to(game) } else { ["There's nothing to undo."] }
       }
-      :back(count) => {
+      2 => {
+        count = rng.between(1, 9)
         screen = game.reply("back {count}")
         expect screen
           == if count < turn {
@@ -777,31 +751,19 @@ test "going back is the same as never having played what's taken back" (steps: [
           }
 
         for _ in count..turn {
-          history[history.size - 1].turns -= 1
-          history.retain(played => played.turns > 0)
+          commands[commands.size - 1].turns -= 1
+          commands.retain(played => played.turns > 0)
         }
+      }
+      else => {
+        line = any_line(game.history.race, "fly {text}", edit rng)
+        _ = game.reply(line)
+        turns = game.history.race.turn() - turn
+        if turns > 0 { commands.push(Played { line, turns }) }
       }
     }
 
-    expect game == replayed(history)
-  }
-}
-
-// One part of a line: its text, a line that plays just one turn of it, and its count, if it has
-// one.
-data Piece { text: Text, one_turn: Text, turns: Int? }
-
-// Most steering is soon barred, so it's the rarest.
-fn any_piece(race: Race, edit rng: random.Rng) -> Piece {
-  turns = rng.between(1, 4)
-  way = ["n", "e", "s", "w"][rng.below(4)]
-  toss = "toss {any_leaf(race, edit rng)}"
-  match rng.below(8) {
-    0 => Piece { text: "{way} {turns}", one_turn: way, turns }
-    1 => Piece { text: "wait {turns}", one_turn: "wait", turns }
-    2 | 3 => Piece { text: toss, one_turn: toss, turns: 1 }
-    4 | 5 => Piece { text: "go {turns}", one_turn: "", turns }
-    else => Piece { text: "go", one_turn: "", turns: none }
+    expect game == replayed(commands)
   }
 }
 
@@ -846,7 +808,10 @@ fn told_turn_by_turn(take game: Session, pieces: [Piece]) -> Telling {
 fn expect_line_as_modeled(edit game: Session, edit rng: random.Rng) {
   start = game
   var pieces = List<Piece>()
-  for _ in 0..rng.between(2, 5) { pieces.push(any_piece(start.history.race, edit rng)) }
+  for _ in 0..rng.between(2, 5) {
+    pieces.push(any_piece(start.history.race, most_turns: 4, edit rng))
+  }
+
   model = told_turn_by_turn(start, pieces)
   expect game.reply(pieces.map(piece => piece.text).join(", ")) == model.screen
   expect game.history.race == model.races.last()
