@@ -1,5 +1,8 @@
 import random
-import ./helpers { any_leaf, at, barred_turns, herd_at, lane_race, race_under_way, read_turns }
+import ./helpers {
+  any_leaf, at, barred_turns, herd_at, is_over, lane_game, lane_race, race_under_way, read_turns,
+  settled_game, typed_in,
+}
 import ./island { Island }
 import ./tortoises { Herd, Tortoise }
 
@@ -115,4 +118,34 @@ test "deliveries and the result are told" {
     "Turn 14: The rival got home to the Harbour.",
   ]
   expect of_outcome(race) == "The rival wins by 1 turn. The tortoises had a lovely day."
+}
+
+test "the news ends with the race, though a gate is about to shut" {
+  var game = typed_in(lane_game(), ["go 11"])
+  expect game.reply("toss 1").has("  Gate 1 is shut on turns 15-25.")
+  expect game.reply("go") == [
+    "Turn 14: The rival got home to the Harbour.",
+    "",
+    "The rival wins by 1 turn. The tortoises had a lovely day.",
+  ]
+}
+
+// Reads the turn from a line of news, such as "Turn 7: You delivered a parcel to the Mill."
+fn read_date(line: Str) -> Int? {
+  (turn, some(_)) = (try line.strip_prefix("Turn ")).cut(':') else return none
+  turn.to_int()
+}
+
+test "all news is of turns that are played, and tells of each gate as it shuts" (number: Int) {
+  var game = settled_game(number), told = List<Text>()
+  start = game.history.race
+  while not is_over(game) { told.append(game.reply("go")) }
+
+  last_turn = min(start.arrival(:you), start.arrival(:rival))
+  for turn in told.filter_map(read_date) { expect start.turn() <= turn <= last_turn }
+  for gate in start.island.gates() {
+    barred = barred_turns(start, gate)
+    expect told.filter(line => line.contains("Gate {gate.number} clangs")).filter_map(read_date)
+      == barred.filter(turn => start.turn() < turn <= last_turn and not barred.has(turn - 1))
+  }
 }

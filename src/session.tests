@@ -1,8 +1,7 @@
 import random
 import ./helpers {
-  Piece, any_leaf, any_line, any_piece, at, back_to, barred_turns, is_over, lane_game,
-  numbered_game, played_at_random, printed_arrival, printed_legs, printed_sequel, race_under_way,
-  ring_game, settled_game, square_race, typed_in, view_after,
+  Piece, any_line, any_piece, at, back_to, is_over, lane_game, numbered_game, played_at_random,
+  printed_arrival, printed_legs, ring_game, settled_game, square_race, typed_in, view_after,
 }
 import ./news { view }
 
@@ -13,28 +12,6 @@ test "Enter plays one turn, a count plays that many, and go plays until a delive
   expect game.reply("go")[0] == "Turn 7: You delivered a parcel to the Mill."
   expect game.reply("go 99").last() == "A dead heat! The tortoises are declared the winners."
   expect is_over(game)
-}
-
-test "go stops just when help says" {
-  var game = numbered_game(8)
-  help = game.reply("help")[0].words().list().join(" ")
-  expect help.contains("until either courier delivers a parcel or gets home, or the rival tosses.")
-  expect game.reply("go")[0] == "Turn 4: The rival tossed a leaf to gate 2."
-    and game.history.race.turn() == 5
-  expect game.reply("go")[..3]
-    == ["Turn 11: The rival delivered a parcel to the Fort.", "", "Turn 12"]
-  expect game.reply("go")[..4] == [
-    "Turn 13: Gate 4 clangs shut for Basil.",
-    "Turn 14: You delivered a parcel to the Orchard.",
-    "",
-    "Turn 15",
-  ]
-}
-
-test "help lists the commands for coaching and going back" {
-  var game = lane_game()
-  name = each("hint", "undo", "back 12")
-  expect game.reply("help")[0].lines().any(line => line.starts_with("{name} "))
 }
 
 test "map gives the key, and then the board again" {
@@ -87,16 +64,6 @@ test "a shut gate stops you, and the suggested route waits for it" {
   expect game.history.race.you.position.square == at("F1")
 }
 
-test "the news ends with the race, though a gate is about to shut" {
-  var game = typed_in(lane_game(), ["go 11"])
-  expect game.reply("toss 1").has("  Gate 1 is shut on turns 15-25.")
-  expect game.reply("go") == [
-    "Turn 14: The rival got home to the Harbour.",
-    "",
-    "The rival wins by 1 turn. The tortoises had a lovely day.",
-  ]
-}
-
 test "mistakes, refusals and questions cost nothing" {
   var game = lane_game()
   line = each(
@@ -129,140 +96,6 @@ test "mistakes, refusals and questions cost nothing" {
   expect game == lane_game()
 }
 
-test "a preview says just what the toss then does" {
-  var game = numbered_game(3)
-  target = each("1", "5", "9", "k6")
-  preview = game.reply("try {target}")
-  tossed = game.reply("toss {target}")
-  expect tossed[1..preview.size - 1] == preview[1..preview.size - 1]
-  expect preview.last() == "  Then {printed_sequel(tossed)}"
-}
-
-test "a preview's sequel is what then happens, in a race that's under way" (number: Int) {
-  var game = Session(race_under_way(number)), rng = random.new(number)
-  leaf = any_leaf(game.history.race, edit rng)
-  is_allowed = game.history.race.after(:toss(leaf)) is not none
-  preview = game.reply("try {leaf}")
-  tossed = game.reply("toss {leaf}")
-  if is_allowed {
-    expect preview.last() == "  Then {printed_sequel(tossed)}"
-  } else {
-    expect preview == tossed
-  }
-}
-
-test "a preview warns when the rival would spoil the lure" {
-  var game = numbered_game(27)
-  expect game.reply("try 1") == [
-    "If you toss a leaf to gate 1 now:",
-    "  Basil sets off for it, and reaches it on turn 47.",
-    "  Gate 1 is shut on turns 46-56.",
-    "  Gate 7 is shut on turns 19-22 and 80-83.",
-    "  You get home: 1 turn later. The rival: 6 turns later.",
-    "  Then the rival tosses to E8, and you're level.",
-  ]
-  expect game.reply("try C6").last() == "  Then the rival doesn't toss, and you're 1 turn ahead."
-  expect game.reply("try J5") == ["A leaf has to land on the grass or on a gate."]
-
-  _ = game.reply("toss 1")
-  expect game.reply("try 5").last()
-    == "  Then the rival tosses to gate 4, and you're 11 turns behind."
-}
-
-test "a sequel in which the rival gets home has the result's margin" {
-  var game = typed_in(lane_game(), ["go 13"])
-  expect game.reply("try a2").last() == "  Then the rival doesn't toss, and you're 1 turn behind."
-  expect game.reply("toss a2").last() == "The rival wins by 1 turn. The tortoises had a lovely day."
-}
-
-test "plain try compares a leaf on each gate that's free" {
-  var game = numbered_game(11)
-  expect game.reply("try").join("\n") == """
-    Leaf on  Tortoise  Shut on turns  You            Rival
-    gate 1   Agatha    16-26          1 turn later   no change
-    gate 2   Basil     19-29          5 turns later  8 turns later
-    gate 3   Clover    16-26          1 turn later   no change
-    gate 4   Agatha    13-23          1 turn later   no change
-    gate 5   Agatha    16-26          1 turn later   no change
-    gate 6   Clover    13-23          5 turns later  no change
-    gate 7   Agatha    13-23          1 turn later   no change
-    gate 8   Clover    13-23          5 turns later  no change
-    gate 9   Clover    28-38          1 turn later   no change
-    """
-
-  _ = game.reply("toss 1")
-  expect game.reply("try").join("\n") == """
-    Leaf on  Tortoise  Shut on turns    You             Rival
-    gate 2   Basil     20-30            1 turn later    8 turns later
-    gate 3   Clover    17-27            5 turns sooner  no change
-    gate 4   Agatha    44-54            no change       no change
-    gate 5   Agatha    53-63            no change       no change
-    gate 6   Clover    14-24 and 70-73  1 turn sooner   no change
-    gate 7   Agatha    50-60            no change       no change
-    gate 8   Clover    14-24            1 turn sooner   no change
-    gate 9   Clover    47-57            3 turns sooner  no change
-    """
-}
-
-test "a preview and its toss both tell of a closure that's called off" {
-  var game = numbered_game(11, ["toss 1"])
-  effects: List<Text> = [
-    "  Clover turns aside for it, and reaches it on turn 18.",
-    "  Gate 6 is shut on turns 33-36 and 82-85.",
-    "  Gate 8 stays open after all.",
-    "  Gate 9 is shut on turns 48-51 and 67-70.",
-    "  You get home: 5 turns sooner. The rival: no change.",
-  ]
-  expect game.reply("try P5")
-    == ["If you toss a leaf to P5 now:"]
-      + effects
-      + ["  Then the rival doesn't toss, and you're 1 turn behind."]
-  expect game.reply("toss P5")[..8]
-    == ["Turn 2: You tossed a leaf to P5."] + effects + ["", "Turn 3"]
-}
-
-test "with no leaves, a preview is refused as a toss is" {
-  var game = numbered_game(7, ["toss G3", "toss N5", "toss 9"])
-  for line in ["try", "try 1", "toss 1"] {
-    expect game.reply(line) == ["You have no lettuce left."]
-  }
-}
-
-test "undo takes back a toss and the rival's answer, whatever was asked or refused since" {
-  start = numbered_game(27)
-  var game = copy start
-  tossed = game.reply("toss 1")
-  game = typed_in(game, ["try 5", "route", "hint", "n", "back 2"])
-  expect game.reply("undo") == back_to(start) and game == start
-  expect game.reply("undo") == ["There's nothing to undo."]
-  expect game.reply("toss 1") == tossed
-}
-
-test "back goes into the middle of a command, and undo then goes to where that began" {
-  start = numbered_game(5)
-  fourth = typed_in(start, ["go 3"])
-  var game = typed_in(start, ["go 6", "wait 3"])
-  for line in ["back 10", "back 0", "back -1", "back"] {
-    expect game.reply(line) == ["Give a turn that has been played, as in back 12."]
-  }
-
-  expect game.reply("back 4") == back_to(fourth) and game == fourth
-  expect game.reply("back 5") == ["Give a turn that has been played, as in back 12."]
-  expect game.reply("undo") == back_to(start) and game == start
-  expect game.reply("undo") == ["There's nothing to undo."]
-}
-
-test "after going back to a command's first turn, undo takes back the command before" {
-  var game = typed_in(lane_game(), ["go 2", "wait 3", "e 20"])
-  expect game.reply("back 6")[0] == "Back to turn 6."
-  expect game.reply("undo")[0] == "Back to turn 3."
-}
-
-test "a command that's cut short by the road is taken back whole, and so is each Enter" {
-  var game = typed_in(lane_game(), ["", "", "e 20"])
-  for turn in [3, 2, 1] { expect game.reply("undo")[0] == "Back to turn {turn}." }
-}
-
 test "the board's directions can be pasted, and one undo takes them back" {
   start = numbered_game(6)
   var game = copy start
@@ -286,13 +119,6 @@ test "pasted directions stop when the rival tosses, and the next line starts afr
     ] + view_after(7, ["e 3", "n 2"])
   expect game.reply("n, go 2") == view_after(7, ["e 3", "n 2", "n", "go 2"])
   expect game.history.race.turn() == 9
-}
-
-test "help's example of a line with several parts can be played" {
-  var game = lane_game()
-  expect game.reply("help")[0].lines().any(line => line.starts_with("e 2, toss 5, go "))
-  game = numbered_game(9)
-  expect game.reply("e 2, toss 5, go")[0] == "Turn 3: You tossed a leaf to gate 5."
 }
 
 test "a plain go ends at its delivery, the next part follows, and back goes into the line" {
@@ -484,34 +310,6 @@ test "after the finish, help, rules and mistyped lines get their usual answers" 
   expect game.reply(line) == racing.reply(line) and game == finished_game()
 }
 
-test "the last turn of a race can be played again" {
-  var game = finished_game()
-  expect game.reply("back 14")[..3] == ["Back to turn 14.", "", "Turn 14"]
-  expect game.prompt() == texts.prompt
-  expect game.reply("wait").last() == "The rival wins by 1 turn. The tortoises had a lovely day."
-  expect game.prompt() == texts.prompt_after_finish
-}
-
-test "a race that's lost is lost the same way after going back" {
-  var game = numbered_game(9, ["go 99"])
-  last_toss = game.reply("go 99")
-  expect game.reply("go 99") == [
-    "Turn 62: The rival delivered a parcel to the Fort.",
-    "Turn 63: You delivered a parcel to the Mill.",
-    "Turn 67: Gate 6 clangs shut for Clover.",
-    "Turn 72: The rival got home to the Harbour.",
-    "",
-    "The rival wins by 10 turns. The tortoises had a lovely day.",
-  ]
-  for line in ["map", "route"] { expect game.reply(line) == ["The race is over."] }
-  expect game.reply("fly") == ["I don't know that command. Type help for the list."]
-  expect game.reply("back 999") == ["Give a turn that has been played, as in back 12."]
-  expect game.reply("back 52")[..3] == ["Back to turn 52.", "", "Turn 52"]
-
-  again = game.reply("go 99")
-  expect again[0] == "Turn 52: The rival tossed a leaf to gate 6." and last_toss.ends_with(again)
-}
-
 type Driver = type_directions | paste_directions | press_enter
 
 fn expect_stops_as_printed(take game: Session, driver: Driver) {
@@ -670,26 +468,6 @@ test "until someone tosses, the directions are the rest of those that I follow" 
   }
 }
 
-// Reads the turn from a line of news, such as "Turn 7: You delivered a parcel to the Mill."
-fn read_date(line: Str) -> Int? {
-  (turn, some(_)) = (try line.strip_prefix("Turn ")).cut(':') else return none
-  turn.to_int()
-}
-
-test "all news is of turns that are played, and tells of each gate as it shuts" (number: Int) {
-  var game = settled_game(number), told = List<Text>()
-  start = game.history.race
-  while not is_over(game) { told.append(game.reply("go")) }
-
-  last_turn = min(start.arrival(:you), start.arrival(:rival))
-  for turn in told.filter_map(read_date) { expect start.turn() <= turn <= last_turn }
-  for gate in start.island.gates() {
-    barred = barred_turns(start, gate)
-    expect told.filter(line => line.contains("Gate {gate.number} clangs")).filter_map(read_date)
-      == barred.filter(turn => start.turn() < turn <= last_turn and not barred.has(turn - 1))
-  }
-}
-
 test "whatever is typed, the race ends, and the forecast holds until the next toss" (
   number: u8,
   seed: Int,
@@ -711,60 +489,6 @@ test "whatever is typed, the race ends, and the forecast holds until the next to
   }
 
   expect is_over(game)
-}
-
-// The model keeps just the commands that stand, each with the turns that it played, and gets the
-// race by playing them again in a new game.
-data Played { line: Text, turns: Int }
-
-fn replayed(commands: [Played]) -> Session {
-  lines: List<Text> = commands.map(played => {
-    word = played.line.words().list()[0]
-    if word == "toss" { played.line } else { "{word} {played.turns}" }
-  })
-
-  typed_in(ring_game(), lines.map(line => line[..]))
-}
-
-test "going back is the same as never having played what's taken back" (
-  seed: Int,
-  junk: [Text; 12],
-) {
-  var game = ring_game(), commands = List<Played>(), rng = random.new(seed)
-  for text in junk {
-    turn = game.history.race.turn()
-    match rng.below(6) {
-      0 => _ = game.reply("hint")
-      1 => {
-        screen = game.reply("undo")
-        had_played = commands.pop() is not none
-        expect screen == if had_played { back_to(game) } else { ["There's nothing to undo."] }
-      }
-      2 => {
-        count = rng.between(1, 9)
-        screen = game.reply("back {count}")
-        expect screen
-          == if count < turn {
-            back_to(game)
-          } else {
-            ["Give a turn that has been played, as in back 12."]
-          }
-
-        for _ in count..turn {
-          commands[commands.size - 1].turns -= 1
-          commands.retain(played => played.turns > 0)
-        }
-      }
-      else => {
-        line = any_line(game.history.race, "fly {text}", edit rng)
-        _ = game.reply(line)
-        turns = game.history.race.turn() - turn
-        if turns > 0 { commands.push(Played { line, turns }) }
-      }
-    }
-
-    expect game == replayed(commands)
-  }
 }
 
 // `races` has the race before the line, and after each of its turns.

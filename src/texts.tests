@@ -1,4 +1,4 @@
-import ./helpers { numbered_game }
+import ./helpers { lane_game, numbered_game }
 
 fn answer_to(line: Str) -> Text {
   var game = numbered_game(1)
@@ -53,4 +53,33 @@ test "rules gives the rules, with the game's own numbers" {
     tosses the leaf that puts it furthest ahead of you. It can also divert your
     tortoise, so a lure with a short walk is harder to spoil.
     """
+}
+
+test "help lists the commands for coaching and going back" {
+  var game = lane_game()
+  name = each("hint", "undo", "back 12")
+  expect game.reply("help")[0].lines().any(line => line.starts_with("{name} "))
+}
+
+test "help's example of a line with several parts can be played" {
+  var game = lane_game()
+  expect game.reply("help")[0].lines().any(line => line.starts_with("e 2, toss 5, go "))
+  game = numbered_game(9)
+  expect game.reply("e 2, toss 5, go")[0] == "Turn 3: You tossed a leaf to gate 5."
+}
+
+test "go stops just when help says" {
+  var game = numbered_game(8)
+  help = game.reply("help")[0].words().list().join(" ")
+  expect help.contains("until either courier delivers a parcel or gets home, or the rival tosses.")
+  expect game.reply("go")[0] == "Turn 4: The rival tossed a leaf to gate 2."
+    and game.history.race.turn() == 5
+  expect game.reply("go")[..3]
+    == ["Turn 11: The rival delivered a parcel to the Fort.", "", "Turn 12"]
+  expect game.reply("go")[..4] == [
+    "Turn 13: Gate 4 clangs shut for Basil.",
+    "Turn 14: You delivered a parcel to the Orchard.",
+    "",
+    "Turn 15",
+  ]
 }
