@@ -18,7 +18,7 @@ test "a toss that gains 5 turns is advised" {
   ]
 }
 
-test "a smaller gain is listed, but isn't advised" {
+test "a toss that gains less than 5 turns is listed, but isn't advised" {
   expect hint_after(7, []) == [
     "You're level.",
     "toss G3 (Darwin): the rival doesn't toss, and you're 3 turns ahead.",
@@ -44,12 +44,12 @@ test "any gain is advised when you're behind near the end" {
   ]
 }
 
-test "with no leaves, no toss is listed" {
+test "a hint lists no toss when you have no leaves" {
   expect hint_after(7, ["toss G3", "toss N5", "toss 9"])
     == ["You're 1 turn ahead.", "Advice: follow the route."]
 }
 
-test "nor is one on a gate that has shut" {
+test "a hint lists no toss while you stand on a gate that has shut" {
   var race = short_race()
   east: Action = :move(:drive(:east))
   for action in [:move(:wait), :toss(at("C1")), east, east, east, :move(:wait)] { race.act(action) }
@@ -103,7 +103,7 @@ test "the hint agrees with making every toss, on a small island" (seed: Int) {
   expect_plain_hint(played_at_random(ring_race(), 16, seed))
 }
 
-test "it does so on the real island too" {
+test "the hint agrees with making every toss, on the real island" {
   set_time_limit(120s)
   expect_plain_hint(race_under_way(each(76, 102)))
 }

@@ -160,7 +160,7 @@ test "another move or a toss has the route chosen afresh, and undo brings back t
     == "To the Orchard by turn 42: west 2, north 4, {on_to_the_orchard}"
 }
 
-test "the route that's chosen after both sides have tossed is kept too" {
+test "the route that's chosen after both sides have tossed is kept" {
   var game = numbered_game(14, ["toss 1"])
   for (line, due, moves) in [
     ("go 26", "- 41 31 46 - - 54 - -", "north 1, west 2, north 4"),
@@ -180,7 +180,7 @@ fn printed_moves(game: Session) -> List<Text> {
   })
 }
 
-test "until someone tosses, the directions are the rest of those that I follow" (seed: Int) {
+test "until someone tosses, the directions are the rest of those that you follow" (seed: Int) {
   var game = Session(played_at_random(square_race(), 8, seed)), rng = random.new(seed)
   while not is_over(game) {
     before = game.history.race

@@ -5,7 +5,7 @@ test "a square's name reads back, in either case" (square: Square) {
 
 expect Square.from_name("c12") == Square { column: 2, row: 11 }
 
-test "other words aren't squares" {
+test "a word that isn't a letter and a row names no square" {
   name = each("", "a", "7", "a0", "a-1", "aa1", "é1", "a99999999999999999999")
   expect Square.from_name(name) is none
 }

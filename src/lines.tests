@@ -48,7 +48,7 @@ test "a barred way drops the rest of the line, and the turns of all its parts ar
   expect game.reply("undo") == back_to(start) and game == start
 }
 
-test "a shut gate stops a line too, and the toss that's dropped isn't judged" {
+test "a shut gate stops a line, and the toss that's dropped isn't judged" {
   var game = lane_game()
   stop = "You stop after 5 turns. Tortoises have right of way: gate 1 opens on turn 15."
   line = each("toss 1, e 4, e, w", "toss 1, e 4, e, toss a1")
@@ -172,7 +172,7 @@ test "a toss from a shut gate refuses its line, but a toss that's dropped isn't 
   expect game.reply("undo") == back_to(before) and game == before
 }
 
-test "nor is a toss after the finish" {
+test "a toss that comes after the finish is dropped, and isn't judged" {
   var game = lane_game()
   expect game.reply("go 99, toss a1").last()
     == "A dead heat! The tortoises are declared the winners."
@@ -244,7 +244,9 @@ test "a line plays and tells what its turns would, and one undo takes it back" (
   }
 }
 
-test "so does a line on the real island, once the rival has no leaves" (number: Int) {
+test "a line on the real island plays as its turns would, once the rival has no leaves" (
+  number: Int,
+) {
   var game = settled_game(number), rng = random.new(number)
   if not is_over(game) { expect_line_as_modeled(edit game, edit rng) }
 }

@@ -8,20 +8,20 @@ fn lead_when_driven(take race: Race) -> Int {
   race.route(:you).size - race.route(:rival).size
 }
 
-test "it shuts a gate that you need after it has gone through itself" {
+test "the rival shuts a gate that you need after it has gone through itself" {
   // You go to the Mill first, and the rival to the Fort, which is behind the gate.
   var race = Race(Island("F1H++++M\n........"), herd_at(["D2"]), [:mill, :fort])
   race.act(:move(:drive(:east)))
   expect choose(race) == :toss(at("B1"))
 }
 
-test "it keeps its leaves when a lure would catch it too" {
+test "the rival keeps its leaves when a lure would catch it too" {
   var race = Race(Island("H+++++1+M\n........."), herd_at(["G2"]), [:mill])
   race.act(:move(:drive(:east)))
   expect choose(race) == :move(:drive(:east))
 }
 
-test "the last 20 turns are counted from now, however late the race is" {
+test "the rival's last 20 turns are counted from now, however late the race is" {
   // Shutting the gate gains only 3 turns, since there's a short way round it.
   var race = Race(Island("........\nF1H++++M\n+++~~~~~"), herd_at(["D1"]), [:mill, :fort])
   first_turn = each(1, 40)
@@ -49,14 +49,14 @@ fn expect_best_toss(race: Race) -> Square {
   chosen
 }
 
-test "no other square would have cost you more, when the race is driven out" {
+test "no other square would cost you more than the rival's, when the race is driven out" {
   set_time_limit(120s)
   var race = setup.numbered_race(each(2, 11))
   race.act(follow_route(race, :you))
   _ = expect_best_toss(race)
 }
 
-test "nor would one in mid-race, when the best leaf is on the grass and tortoises are busy" {
+test "the rival finds the best toss in mid-race, when it's on the grass and tortoises are busy" {
   set_time_limit(120s)
   var race = race_under_way(each(76, 102))
   race.act(follow_route(race, :you))
@@ -64,7 +64,7 @@ test "nor would one in mid-race, when the best leaf is on the grass and tortoise
   expect race.island.tile(expect_best_toss(race)) == :grass
 }
 
-test "it plays only legal actions, and beats a courier who never tosses" {
+test "the rival plays only legal actions, and beats a courier who never tosses" {
   var race = setup.numbered_race(each(1, 2, 3, 4))
   while race.outcome() is none {
     race.act(follow_route(race, :you))

@@ -12,7 +12,7 @@ fn route_to_mill(island: Island, herd: Herd, turn: Size) -> Text {
   moves.map(move => if move is :drive(direction) { direction.name[..1] } else { "." }).join("")
 }
 
-test "it beats the gate, goes round it or waits for it, whichever is soonest" {
+test "a route beats the gate, goes round it or waits for it, whichever is soonest" {
   island = Island("H+1+M\n+...+\n+++++")
   var herd = herd_at(["C2"])
   herd.lure(Trails(island), at("C1"), 1)  // The gate is shut on turns 4 to 14.

@@ -170,7 +170,7 @@ test "planned tracks match tortoises that decide turn by turn" (tosses: List<(Ga
   )
 }
 
-test "they match on the real island, round its roads and through its gates" (
+test "planned tracks match tortoises that decide turn by turn, on the real island" (
   seed: Int,
   gaps: [Gap; 12],
 ) {

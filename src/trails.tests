@@ -8,7 +8,7 @@ test "a tortoise crosses a road only at a gate" {
   expect not trails.has(at("A2"))
 }
 
-test "of equally short walks, it prefers north, east, south and then west" {
+test "of equally short walks, a tortoise prefers north, east, south and then west" {
   trails = Trails(Island("..\n.."))
   expect trails.walk(at("A2"), at("B1")) == [at("A1"), at("B1")]
   expect trails.walk(at("A1"), at("B2")) == [at("B1"), at("B2")]
