@@ -55,3 +55,33 @@ test "a bad option is refused" with scenarios {
     expect run is CommandResult { exit_code: 2, stdout: "", .. } and run.stderr.contains("integer")
   })
 }
+
+const readme: Str = embed "../README.md"
+
+// The indented block that follows this text in README.md.
+fn shown_after(text: Str) -> Text {
+  (_, some(rest)) = readme.cut_text("{text}\n\n") else panic("README.md has that text")
+  lines = rest.lines()
+  end = lines.find_where(line => not line.is_empty() and not line.starts_with("    "))
+  block = lines[..(end else panic("text follows the block")) - 1]
+  block.map(line => "{line.trim_prefix("    ")}\n").join("")
+}
+
+// Runs a command from README.md, which pipes quoted lines into a numbered race.
+fn run_as_shown(command: Str) -> Text {
+  (typed, some(options)) = command.trim_end().cut_text("' | tmp/main ") else panic("not a pipe")
+  lines = typed.trim_prefix(`printf '%s\n' '`).replace("' '", "\n")
+  run_command(options, input: "{lines}\n").stdout
+}
+
+test "the examples in README.md print what it shows" with scenarios {
+  with_game(() => {
+    won = run_as_shown(shown_after("This command plays the whole race:"))
+    expect won.contains(shown_after("race 27 shows this:"))
+    expect won.contains(shown_after("so type `toss 1`:"))
+    expect won.ends_with(shown_after("It ends like this:"))
+
+    hinted = run_as_shown(shown_after("ranks tosses by theirs:"))
+    expect hinted.contains(shown_after("The hint there is:"))
+  })
+}
