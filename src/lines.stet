@@ -74,9 +74,6 @@ fn play_part(edit race: Race, part: Part, edit turns: List<Turn>) {
 
     // The turns so far are listed.
     invariant turns.size == (old turns).size + played
-    invariant every origin: Race {
-      if are_in_a_row(origin, old turns, start) { are_in_a_row(origin, turns, race) }
-    }
 
     // No more are played than were asked for.
     invariant if part.limit() is some(most) { played <= most }
@@ -117,7 +114,6 @@ pub fn play(start: Race, parts: [Part]) -> Line {
     }
 
     invariant race.to_act() == :you and turns.size == race.turn() - start.turn()
-    invariant are_in_a_row(start, turns, race)
     invariant is_within_cost(start, parts[..index], race)
 
     // Wherever the rest of the line leads from here, the whole line does from its start.

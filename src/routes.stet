@@ -117,6 +117,7 @@ pub fn fastest(course: Course, start: Departure) -> List<Move> {
   frontier[start.position] = []
   spec var turn: Int = start.turn
   loop {
+    // Each position on the frontier has moves that really get there on this turn.
     invariant start.turn <= turn and is_drivable(course, start, frontier, turn)
 
     // Nothing that can be reached by now has been missed.

@@ -81,7 +81,10 @@ proof fn the_rest_is_fastest(course: Course, start: Departure, route: [Move], ne
   require next.turn == start.turn + 1
   claim is_fastest(course, next, route[1..])
 
+  // The rest still finishes.
   first_move(course, start, route[0], next, route[1..])
+
+  // Anything faster from here would have been faster from the start, after the same first move.
   prove every other: List<Move> {
     end_of(course, next, other) == end_of(course, start, [route[0]] + other)
   } by {
