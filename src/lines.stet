@@ -36,10 +36,10 @@ fn next_action(race: Race, part: Part) -> Action {
   }
 }
 
-// A line goes no further once the race is over, or once the rival has tossed a leaf, so that the
-// player can think again.
-fn is_interrupted(start: Race, now: Race) -> Bool {
-  now.outcome() is not none or now.rival.leaves != start.rival.leaves
+// A line goes no further once the race is over, or once the rival no longer has the leaves that it
+// had, so that the player can think again.
+fn is_interrupted(race: Race, rival_leaves: Size) -> Bool {
+  race.outcome() is not none or race.rival.leaves != rival_leaves
 }
 
 // Plays a part a turn at a time, and adds each to `turns`. With no limit, it ends at any delivery.
@@ -65,9 +65,10 @@ fn play_part(edit race: Race, part: Part, edit turns: List<Turn>) {
     if are_in_a_row(origin, old turns, old race) { are_in_a_row(origin, turns, race) }
   }
 
-  start = race
+  spec start = race
+  rival_leaves = race.rival.leaves
   var played = 0
-  while played != part.limit() and not is_interrupted(start, race) {
+  while played != part.limit() and not is_interrupted(race, rival_leaves) {
     // Only a toss takes a leaf.
     invariant race.you.leaves == start.you.leaves - if part is :toss(_) { played } else { 0 }
     invariant played >= 0 and race.turn() == first + played and race.to_act() == :you
@@ -129,7 +130,7 @@ pub fn play(start: Race, parts: [Part]) -> Line {
     invariant reaches_refused_toss(start, parts)
       == (not is_cut_short(start, race) and reaches_refused_toss(race, parts[index..]))
 
-    if is_interrupted(start, race) { break }
+    if is_interrupted(race, start.rival.leaves) { break }
     proof a_refusal_is_here_or_later(race, parts[index..])
     play_part(edit race, part, edit turns) catch refusal {
       return Line { ending: ending_for(turns.is_empty(), part, refusal), turns, end: race }

@@ -54,9 +54,9 @@ pub fn play_turn(edit race: Race, yours: Action) -> Turn {
     race.you.leaves == (old race).you.leaves - if yours is :toss(_) { 1 } else { 0 }
   }
 
-  start = race
+  start = copy race
   race.act(yours)
-  seen = race
+  seen = copy race
   answer = rival.play(edit race)
   Turn { start, yours, seen, answer, end: race }
 }
