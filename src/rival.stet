@@ -31,6 +31,12 @@ fn best_lure(race: Race) -> Lure? {
     if race.allows_toss(leaf) {
       result is some(best) and lead_after_toss(race, leaf) <= best.lead
     }
+  } by {
+    // An allowed square is one of those that were appraised.
+    prove if race.allows_toss(leaf) { race.trails.squares().has(leaf) }
+    prove if race.allows_toss(leaf) and appraise(race, leaf) is some(other) {
+      result is some(best) and other.lead <= best.lead
+    }
   }
 
   race.trails.squares().filter_map(leaf => appraise(race, leaf)).max_by(lure => lure.lead)
